@@ -1,0 +1,18 @@
+// What a machine says about itself.
+import addr { Endpoint }
+
+// Long enough for "sha256:" and a digest, and short enough that a reply is never fragmented.
+pub const max_name_size = 80
+
+// The name of a release, a machine or a rack. It's printable ASCII with no spaces, so it can't
+// break up a line of a reply.
+pub type Name = Text where 1 <= it.size <= max_name_size, it.bytes.all(byte => '!' <= byte <= '~')
+
+pub type ByteCount = Int where it >= 0
+
+pub data Announcement {
+  name: Name,
+  rack: Name,
+  endpoint: Endpoint,  // where other machines can copy from it
+  left: ByteCount,     // how much of the release it still lacks
+}

@@ -1,0 +1,38 @@
+// These tests run the real main on a simulated network and clock.
+import server/scenarios { checkpoint, send_sigterm, udp_connect_to, write_bytes }
+
+with scenarios
+
+fn with_server(scenario: fn()) {
+  scenarios.run(main, settings: ["--listen", "127.0.0.1:8090"], scenario)
+}
+
+// Sends a datagram from the named socket, and returns the reply, or "" if there's none.
+fn send(client: Str, request: Str) -> Text {
+  udp_connect_to(client, 8090)
+  write_bytes(client, request, 100ms).bytes().utf8_lossy()
+}
+
+test "machines meet the others that want the same release" {
+  with_server(() => {
+    expect send("a", "announce v1 a r1 7001 500") == "peers v1\n"
+    expect send("b", "announce v2 b r1 7002 500") == "peers v2\n"
+    expect send("c", "announce v1 c r1 7003 500\n") == "peers v1\na 127.0.0.1:7001\n"
+    expect send("a", "announce v1 a r1 7001 400") == "peers v1\nc 127.0.0.1:7003\n"
+  })
+}
+
+test "a datagram that isn't a request gets no reply" {
+  with_server(() => {
+    expect send("a", "peers v1\n") == ""
+    expect send("a", "announce v1 a r1 0 500") == ""
+  })
+}
+
+test "SIGTERM stops the tracker at once" {
+  with_server(() => {
+    since = checkpoint()
+    send_sigterm()
+    expect since.exit_codes() == [0] and checkpoint().at - since.at < 1000
+  })
+}

@@ -1,0 +1,41 @@
+// Reads requests and writes replies. Each is one datagram of text, as README.md describes.
+import addr { Addr, Endpoint }
+import ./machine { Announcement, Name }
+import ./swarm { Partner }
+import ./tracker { Tracker }
+
+type Request = announce(release: Name, announcement: Announcement)
+
+// A machine gives only its port. The address is the datagram's, so it can't name another host.
+fn parse_endpoint(sender: Addr, port: Str) -> Endpoint? {
+  number = try u16.of(try port.parse_digits(10))
+  if number == 0 { none } else { Endpoint { address: sender, port: number } }
+}
+
+fn parse_request(sender: Addr, bytes: [u8]) -> Request? {
+  match (try bytes.utf8()).words().list() {
+    ["announce", release, name, rack, port, left] => {
+      announcement = Announcement {
+        name: try Name.of(name),
+        rack: try Name.of(rack),
+        endpoint: try parse_endpoint(sender, port),
+        left: try left.parse_digits(10),
+      }
+
+      :announce(try Name.of(release), announcement)
+    }
+    else => none
+  }
+}
+
+fn partner_line(partner: Partner) -> Text { "{partner.name} {partner.endpoint}\n" }
+
+// Carries out the request in a datagram, and returns the reply, if it gets one.
+pub fn answer(edit tracker: Tracker, sender: Addr, datagram: [u8]) -> Text? {
+  match try parse_request(sender, datagram) {
+    :announce(release, announcement) => {
+      partners = tracker.announce(release, announcement)
+      "peers {release}\n{partners.map(partner_line).join("")}"
+    }
+  }
+}
