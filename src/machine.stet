@@ -16,3 +16,5 @@ pub data Announcement {
   endpoint: Endpoint,  // where other machines can copy from it
   left: ByteCount,     // how much of the release it still lacks
 }
+
+pub fn Announcement.is_finished(self) -> Bool { @left == 0 }

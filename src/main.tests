@@ -17,8 +17,10 @@ test "machines meet the others that want the same release" {
   with_server(() => {
     expect send("a", "announce v1 a r1 7001 500") == "peers v1\n"
     expect send("b", "announce v2 b r1 7002 500") == "peers v2\n"
-    expect send("c", "announce v1 c r1 7003 500\n") == "peers v1\na 127.0.0.1:7001\n"
-    expect send("a", "announce v1 a r1 7001 400") == "peers v1\nc 127.0.0.1:7003\n"
+    expect send("c", "announce v1 c r2 7003 500\n") == "peers v1\na 127.0.0.1:7001 far\n"
+    expect send("a", "announce v1 a r1 7001 400") == "peers v1\nc 127.0.0.1:7003 far\n"
+    expect send("d", "announce v1 d r2 7004 0")
+      == "peers v1\nc 127.0.0.1:7003 near\na 127.0.0.1:7001 far\n"
   })
 }
 

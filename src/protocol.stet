@@ -28,13 +28,15 @@ fn parse_request(sender: Addr, bytes: [u8]) -> Request? {
   }
 }
 
-fn partner_line(partner: Partner) -> Text { "{partner.name} {partner.endpoint}\n" }
+fn partner_line(partner: Partner) -> Text {
+  "{partner.name} {partner.endpoint} {if partner.is_near { "near" } else { "far" }}\n"
+}
 
 // Carries out the request in a datagram, and returns the reply, if it gets one.
 pub fn answer(edit tracker: Tracker, sender: Addr, datagram: [u8]) -> Text? {
   match try parse_request(sender, datagram) {
     :announce(release, announcement) => {
-      partners = tracker.announce(release, announcement)
+      partners = tracker.announce(release, announcement, luck: Random.below(1 << 48))
       "peers {release}\n{partners.map(partner_line).join("")}"
     }
   }

@@ -1,0 +1,13 @@
+// Sample values for the other tests.
+import addr { Endpoint }
+import ./machine { Announcement }
+
+// Machine `number` is named "m" and that number, and has an address of its own.
+pub fn machine(number: Int, rack: Str = "r1", left: Int = 500) -> Announcement {
+  endpoint = Endpoint { address: :v4(0x0a00_0000 + u32(number)), port: 7000 }
+  Announcement { name: "m{number}", rack, endpoint, left }
+}
+
+pub fn on_loopback(announcement: Announcement, port: u16) -> Announcement {
+  Announcement { ..announcement, endpoint: Endpoint { address: :v4(0x7f00_0001), port } }
+}
