@@ -1,4 +1,4 @@
-// What a machine says about itself.
+// What a machine says about itself, and what the tracker remembers of it.
 import addr { Endpoint }
 
 // Long enough for "sha256:" and a digest, and short enough that a reply is never fragmented.
@@ -18,3 +18,8 @@ pub data Announcement {
 }
 
 pub fn Announcement.is_finished(self) -> Bool { @left == 0 }
+
+pub data Machine {
+  latest: Announcement,
+  last_turn: Int = 0,  // the number of the latest introduction to it, or 0 if there's been none
+}

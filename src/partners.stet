@@ -1,5 +1,5 @@
 // Chooses who goes on a machine's list.
-import ./machine { Announcement }
+import ./machine { Announcement, Machine }
 
 pub const max_partners = 8
 
@@ -14,16 +14,19 @@ fn is_useful(asker: Announcement, peer: Announcement) -> Bool {
 }
 
 // Returns the positions in `machines` of the asker's partners, with those in its own rack first.
+// Of equally near peers, those that have waited longest for a turn are chosen.
 //
 // The last place is kept for a peer in another rack, which `luck` picks. With any fixed order,
 // racks that announce in step could pair off, and never hear of the rest.
-pub fn choose(machines: [Announcement], asker: Announcement, luck: Size) -> List<Size> {
+pub fn choose(machines: [Machine], asker: Announcement, luck: Size) -> List<Size> {
   var near = List<Size>(), far = List<Size>()
   for at, peer in machines {
-    if not is_useful(asker, peer) { continue }
-    if peer.rack == asker.rack { near.push(at) } else { far.push(at) }
+    if not is_useful(asker, peer.latest) { continue }
+    if peer.latest.rack == asker.rack { near.push(at) } else { far.push(at) }
   }
 
+  near.sort_by(at => machines[at].last_turn)
+  far.sort_by(at => machines[at].last_turn)
   if far.is_empty() { return copy near.first_items(max_partners) }
   bridge = far.remove(luck % far.size)
   (near + far).first_items(max_partners - 1) + [bridge]

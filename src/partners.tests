@@ -4,36 +4,51 @@ fn rack_of(size: Int, rack: Str, first: Int) -> List<Announcement> {
   List.filled_by(size, i => machine(first + i, rack))
 }
 
+fn choose_from(announcements: [Announcement], asker: Announcement, luck: Size) -> List<Size> {
+  choose(announcements.map(latest => Machine { latest }), asker, luck)
+}
+
 test "a machine isn't its own partner, at an old address or under an old name" {
   asker = machine(0)
   at_old_address = Announcement { ..machine(1), name: asker.name }
   under_old_name = Announcement { ..asker, name: "old" }
-  expect choose([asker, at_old_address, under_old_name, machine(2)], asker, 0) == [3]
+  expect choose_from([asker, at_old_address, under_old_name, machine(2)], asker, 0) == [3]
 }
 
 test "a finished machine only meets those that lack something" {
   machines = [machine(0, left: 0), machine(1, "r2", left: 0), machine(2, left: 1)]
-  expect choose(machines, machine(9, left: 0), 0) == [2]
-  expect choose(machines, machine(9, left: 1), 0) == [0, 2, 1]
+  expect choose_from(machines, machine(9, left: 0), 0) == [2]
+  expect choose_from(machines, machine(9, left: 1), 0) == [0, 2, 1]
 }
 
 test "a loopback address is only given to machines on the tracker's host" {
   machines = [on_loopback(machine(0), 7000), machine(1)]
-  expect choose(machines, machine(9), 0) == [1]
-  expect choose(machines, on_loopback(machine(9), 7001), 0) == [0, 1]
+  expect choose_from(machines, machine(9), 0) == [1]
+  expect choose_from(machines, on_loopback(machine(9), 7001), 0) == [0, 1]
 }
 
 test "a crowded rack still leaves a place for any machine outside it" {
   luck = each(0..6)
   machines = rack_of(3, "r2", first: 0) + rack_of(20, "r1", first: 3)
-  expect choose(machines, machine(99), luck) == [3, 4, 5, 6, 7, 8, 9, luck % 3]
+  expect choose_from(machines, machine(99), luck) == [3, 4, 5, 6, 7, 8, 9, luck % 3]
 }
 
 test "with only one rack, it fills the whole list" {
-  expect choose(rack_of(20, "r1", first: 0), machine(99), 0) == [0, 1, 2, 3, 4, 5, 6, 7]
+  expect choose_from(rack_of(20, "r1", first: 0), machine(99), 0) == [0, 1, 2, 3, 4, 5, 6, 7]
 }
 
 test "other racks make up for a small one" {
   machines = rack_of(20, "r2", first: 0) + rack_of(2, "r1", first: 20)
-  expect choose(machines, machine(99), 1) == [20, 21, 0, 2, 3, 4, 5, 1]
+  expect choose_from(machines, machine(99), 1) == [20, 21, 0, 2, 3, 4, 5, 1]
+}
+
+test "the longest wait comes first, but never ahead of a nearer peer" {
+  machines = [
+    Machine { latest: machine(0), last_turn: 9 },
+    Machine { latest: machine(1), last_turn: 8 },
+    Machine { latest: machine(2, "r2"), last_turn: 3 },
+    Machine { latest: machine(3, "r2"), last_turn: 2 },
+    Machine { latest: machine(4, "r3"), last_turn: 1 },
+  ]
+  expect choose(machines, machine(99), 0) == [1, 0, 3, 2, 4]
 }

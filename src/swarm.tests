@@ -1,0 +1,40 @@
+import random
+import ./samples { machine }
+
+// Machines are numbered rack by rack.
+fn fleet(rack_count: Int, rack_size: Int) -> List<Announcement> {
+  List.filled_by(rack_count * rack_size, i => machine(i, "r{i / rack_size}"))
+}
+
+// Has every machine announce in order, once to join and then `round_count` more times. Returns the
+// introductions of those later rounds.
+fn introductions(machines: [Announcement], round_count: Int) -> List<(Announcement, Partner)> {
+  var swarm = Swarm(), rng = random.new(1), made = List<(Announcement, Partner)>()
+  for round in 0..=round_count {
+    for asker in machines {
+      list = swarm.announce(asker, luck: rng.below(1 << 48))
+      if round > 0 { made.append(list.map(partner => (asker, partner))) }
+    }
+  }
+
+  made
+}
+
+test "every machine is on about as many lists as any other" {
+  (rack_count, rack_size) = each((1, 9), (1, 10), (1, 17), (1, 40), (3, 10), (20, 2), (30, 1))
+  machines = fleet(rack_count, rack_size)
+  round_count = 50
+  var counts = Map<Name, Int>()
+  for (_, partner) in introductions(machines, round_count) { counts.increment(partner.name) }
+
+  fair_share = round_count * partners.max_partners
+  expect counts.size == machines.size
+  for _, count in counts { expect (count - fair_share).abs() <= fair_share / 10 }
+}
+
+test "racks that announce in step all meet one another" {
+  machines = fleet(rack_count: 6, rack_size: 16)
+  racks = Map.of(machines, each => (each.name, each.rack))
+  links = introductions(machines, 3).map(((asker, partner)) => (asker.rack, racks[partner.name]))
+  expect Set.of(links).size == 6 * 6
+}
