@@ -21,5 +21,8 @@ pub fn Announcement.is_finished(self) -> Bool { @left == 0 }
 
 pub data Machine {
   latest: Announcement,
+  active_until: MonotonicTime,
   last_turn: Int = 0,  // the number of the latest introduction to it, or 0 if there's been none
 }
+
+pub fn Machine.is_active(self, now: MonotonicTime) -> Bool { now < @active_until }

@@ -1,4 +1,4 @@
-// tracker --listen HOST:PORT
+// tracker --listen HOST:PORT [--interval SECONDS]
 //
 // Introduces machines that are downloading the same release to one another. One task owns all the
 // state and answers one datagram at a time, since no answer has to wait for anything.
@@ -10,23 +10,24 @@ import net
 import serving
 import tasks
 import ./protocol
-import ./tracker { Tracker }
+import ./tracker { Seconds, Tracker }
 
 const max_request_size = 512  // A longer datagram is dropped.
 
 data Options is cli.Cli {
-  listen: net.Address,  // where machines send their datagrams
+  listen: net.Address,     // where machines send their datagrams
+  interval: Seconds = 30,  // the seconds between a machine's announcements
 }
 
 // Returns true if it was canceled, and false if the socket failed.
-fn serve(socket: net.Socket) -> Bool {
-  var state = Tracker(), datagram = List<u8>()
+fn serve(socket: net.Socket, interval: Seconds) -> Bool {
+  var state = Tracker(interval), datagram = List<u8>()
   loop {
     datagram.clear()
     match Udp.receive(socket, edit datagram, max_request_size) {
       :ok(_, peer) => {
         sender = peer.endpoint() else panic("a UDP sender has an address")
-        if protocol.answer(edit state, sender.address, datagram) is some(reply) {
+        if protocol.answer(edit state, sender.address, datagram, Clock.monotonic()) is some(reply) {
           _ = Udp.reply(socket, peer, reply)  // A machine that hears nothing asks again.
         }
       }
@@ -38,12 +39,13 @@ fn serve(socket: net.Socket) -> Bool {
 
 // The exit code is 2 for a bad option, and 1 for any other failure.
 fn main() -> u8 {
-  Options { listen } = cli.read<Options>("tracker") catch e { return cli.report(e) }
+  Options { listen, interval } = cli.read<Options>("tracker") catch e { return cli.report(e) }
   _serving = serving.begin()
   socket = net.listen_udp(listen.host, listen.port) catch e { return io.report(1, "tracker: {e}") }
   port = net.LocalPort.of_socket(socket) else panic("an open UDP socket has a port")
   Console.line("listening on {listen.line_with_port(port)}")
 
-  was_told_to_stop = tasks.cancel_when(() => serve(socket), () => { _ = Signal.wait_for_term() })
+  was_told_to_stop =
+    tasks.cancel_when(() => serve(socket, interval), () => { _ = Signal.wait_for_term() })
   if was_told_to_stop { 0 } else { io.report(1, "tracker: the socket failed") }
 }

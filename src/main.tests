@@ -1,5 +1,5 @@
 // These tests run the real main on a simulated network and clock.
-import server/scenarios { checkpoint, send_sigterm, udp_connect_to, write_bytes }
+import server/scenarios { checkpoint, send_sigterm, udp_connect_to, wait, write_bytes }
 
 with scenarios
 
@@ -15,12 +15,24 @@ fn send(client: Str, request: Str) -> Text {
 
 test "machines meet the others that want the same release" {
   with_server(() => {
-    expect send("a", "announce v1 a r1 7001 500") == "peers v1\n"
-    expect send("b", "announce v2 b r1 7002 500") == "peers v2\n"
-    expect send("c", "announce v1 c r2 7003 500\n") == "peers v1\na 127.0.0.1:7001 far\n"
-    expect send("a", "announce v1 a r1 7001 400") == "peers v1\nc 127.0.0.1:7003 far\n"
+    expect send("a", "announce v1 a r1 7001 500") == "peers v1 30\n"
+    expect send("b", "announce v2 b r1 7002 500") == "peers v2 30\n"
+    expect send("c", "announce v1 c r2 7003 500\n") == "peers v1 30\na 127.0.0.1:7001 far\n"
+    expect send("a", "announce v1 a r1 7001 400") == "peers v1 30\nc 127.0.0.1:7003 far\n"
     expect send("d", "announce v1 d r2 7004 0")
-      == "peers v1\nc 127.0.0.1:7003 near\na 127.0.0.1:7001 far\n"
+      == "peers v1 30\nc 127.0.0.1:7003 near\na 127.0.0.1:7001 far\n"
+  })
+}
+
+test "a machine that's silent for three intervals is left out until it announces again" {
+  with_server(() => {
+    _ = send("a", "announce v1 a r1 7001 500")
+    wait(89s)
+    expect send("b", "announce v1 b r1 7002 500") == "peers v1 30\na 127.0.0.1:7001 near\n"
+    wait(1s)
+    expect send("b", "announce v1 b r1 7002 500") == "peers v1 30\n"
+    _ = send("a", "announce v1 a r1 7001 500")
+    expect send("b", "announce v1 b r1 7002 500") == "peers v1 30\na 127.0.0.1:7001 near\n"
   })
 }
 

@@ -18,10 +18,15 @@ fn is_useful(asker: Announcement, peer: Announcement) -> Bool {
 //
 // The last place is kept for a peer in another rack, which `luck` picks. With any fixed order,
 // racks that announce in step could pair off, and never hear of the rest.
-pub fn choose(machines: [Machine], asker: Announcement, luck: Size) -> List<Size> {
+pub fn choose(
+  machines: [Machine],
+  asker: Announcement,
+  now: MonotonicTime,
+  luck: Size,
+) -> List<Size> {
   var near = List<Size>(), far = List<Size>()
   for at, peer in machines {
-    if not is_useful(asker, peer.latest) { continue }
+    if not peer.is_active(now) or not is_useful(asker, peer.latest) { continue }
     if peer.latest.rack == asker.rack { near.push(at) } else { far.push(at) }
   }
 

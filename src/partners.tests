@@ -1,11 +1,15 @@
-import ./samples { machine, on_loopback }
+import ./samples { machine, on_loopback, start }
 
 fn rack_of(size: Int, rack: Str, first: Int) -> List<Announcement> {
   List.filled_by(size, i => machine(first + i, rack))
 }
 
+fn active(latest: Announcement, last_turn: Int = 0) -> Machine {
+  Machine { latest, last_turn, active_until: start + 90s }
+}
+
 fn choose_from(announcements: [Announcement], asker: Announcement, luck: Size) -> List<Size> {
-  choose(announcements.map(latest => Machine { latest }), asker, luck)
+  choose(announcements.map(latest => active(latest)), asker, start, luck)
 }
 
 test "a machine isn't its own partner, at an old address or under an old name" {
@@ -44,11 +48,11 @@ test "other racks make up for a small one" {
 
 test "the longest wait comes first, but never ahead of a nearer peer" {
   machines = [
-    Machine { latest: machine(0), last_turn: 9 },
-    Machine { latest: machine(1), last_turn: 8 },
-    Machine { latest: machine(2, "r2"), last_turn: 3 },
-    Machine { latest: machine(3, "r2"), last_turn: 2 },
-    Machine { latest: machine(4, "r3"), last_turn: 1 },
+    active(machine(0), last_turn: 9),
+    active(machine(1), last_turn: 8),
+    active(machine(2, "r2"), last_turn: 3),
+    active(machine(3, "r2"), last_turn: 2),
+    active(machine(4, "r3"), last_turn: 1),
   ]
-  expect choose(machines, machine(99), 0) == [1, 0, 3, 2, 4]
+  expect choose(machines, machine(99), start, 0) == [1, 0, 3, 2, 4]
 }

@@ -33,11 +33,11 @@ fn partner_line(partner: Partner) -> Text {
 }
 
 // Carries out the request in a datagram, and returns the reply, if it gets one.
-pub fn answer(edit tracker: Tracker, sender: Addr, datagram: [u8]) -> Text? {
+pub fn answer(edit tracker: Tracker, sender: Addr, datagram: [u8], now: MonotonicTime) -> Text? {
   match try parse_request(sender, datagram) {
     :announce(release, announcement) => {
-      partners = tracker.announce(release, announcement, luck: Random.below(1 << 48))
-      "peers {release}\n{partners.map(partner_line).join("")}"
+      partners = tracker.announce(release, announcement, now, luck: Random.below(1 << 48))
+      "peers {release} {tracker.interval}\n{partners.map(partner_line).join("")}"
     }
   }
 }

@@ -2,6 +2,8 @@
 import addr { Endpoint }
 import ./machine { Announcement }
 
+pub const start = MonotonicTime.distant_past() + 24h
+
 // Machine `number` is named "m" and that number, and has an address of its own.
 pub fn machine(number: Int, rack: Str = "r1", left: Int = 500) -> Announcement {
   endpoint = Endpoint { address: :v4(0x0a00_0000 + u32(number)), port: 7000 }

@@ -6,21 +6,38 @@ import ./partners
 pub data Partner { name: Name, endpoint: Endpoint, is_near: Bool }
 
 pub type Swarm {
+  timeout: Duration,  // how long an announcement keeps a machine active
   machines: List<Machine> = [],
   turn_count: Int = 0,  // how many introductions it has made
 }
 
-pub fn Swarm.new() -> Swarm { Swarm {} }
+pub fn Swarm.new(timeout: Duration) -> Swarm { Swarm { timeout } }
 
-// Records the announcement, and returns the partners for the machine that made it.
-pub fn Swarm.announce(edit self, announcement: Announcement, luck: Size) -> List<Partner> {
-  if @machines.find_where(machine => machine.latest.name == announcement.name) is some(at) {
-    @machines[at].latest = announcement
-  } else {
-    @machines.push(Machine { latest: announcement })
+fn Swarm.record(edit self, announcement: Announcement, now: MonotonicTime) {
+  // Only one program can listen at an endpoint, so any machine that was there before has gone.
+  for edit machine in @machines {
+    if machine.latest.endpoint == announcement.endpoint {
+      machine.active_until = min(machine.active_until, now)
+    }
   }
 
-  chosen = partners.choose(@machines, announcement, luck)
+  active_until = now + @timeout
+  if @machines.find_where(machine => machine.latest.name == announcement.name) is some(at) {
+    @machines[at] = Machine { ..@machines[at], latest: announcement, active_until }
+  } else {
+    @machines.push(Machine { latest: announcement, active_until })
+  }
+}
+
+// Records the announcement, and returns the partners for the machine that made it.
+pub fn Swarm.announce(
+  edit self,
+  announcement: Announcement,
+  now: MonotonicTime,
+  luck: Size,
+) -> List<Partner> {
+  @record(announcement, now)
+  chosen = partners.choose(@machines, announcement, now, luck)
 
   // Each gets a turn of its own. If they shared one, the same machines would win every tie.
   for at in chosen {

@@ -1,5 +1,5 @@
 import random
-import ./samples { machine }
+import ./samples { machine, start }
 
 // Machines are numbered rack by rack.
 fn fleet(rack_count: Int, rack_size: Int) -> List<Announcement> {
@@ -9,10 +9,10 @@ fn fleet(rack_count: Int, rack_size: Int) -> List<Announcement> {
 // Has every machine announce in order, once to join and then `round_count` more times. Returns the
 // introductions of those later rounds.
 fn introductions(machines: [Announcement], round_count: Int) -> List<(Announcement, Partner)> {
-  var swarm = Swarm(), rng = random.new(1), made = List<(Announcement, Partner)>()
+  var swarm = Swarm(90s), rng = random.new(1), made = List<(Announcement, Partner)>()
   for round in 0..=round_count {
     for asker in machines {
-      list = swarm.announce(asker, luck: rng.below(1 << 48))
+      list = swarm.announce(asker, start, luck: rng.below(1 << 48))
       if round > 0 { made.append(list.map(partner => (asker, partner))) }
     }
   }
@@ -37,4 +37,32 @@ test "racks that announce in step all meet one another" {
   racks = Map.of(machines, each => (each.name, each.rack))
   links = introductions(machines, 3).map(((asker, partner)) => (asker.rack, racks[partner.name]))
   expect Set.of(links).size == 6 * 6
+}
+
+fn Swarm.names_for(edit self, asker: Announcement, elapsed: Duration = 0s) -> List<Name> {
+  @announce(asker, start + elapsed, luck: 0).map(partner => partner.name)
+}
+
+test "a machine is active until exactly the timeout" {
+  var swarm = Swarm(90s)
+  _ = swarm.names_for(machine(0))
+  expect swarm.names_for(machine(1), 90s - 1us) == ["m0"]
+  expect swarm.names_for(machine(1), 90s) == []
+}
+
+test "a machine that finishes under a new name isn't offered to finished ones under the old" {
+  var swarm = Swarm(90s)
+  _ = swarm.names_for(machine(0))
+  _ = swarm.names_for(Announcement { ..machine(0, left: 0), name: "renamed" })
+  expect swarm.names_for(machine(1, left: 0)) == []
+  expect swarm.names_for(machine(2)) == ["renamed", "m1"]
+}
+
+test "a machine that moves is only offered at its new place" {
+  var swarm = Swarm(90s)
+  _ = swarm.names_for(machine(0))
+  moved = Announcement { ..machine(5, "r2"), name: "m0" }
+  expect swarm.names_for(moved) == []
+  expect swarm.announce(machine(1), start, luck: 0)
+    == [Partner { name: "m0", endpoint: moved.endpoint, is_near: false }]
 }

@@ -2,15 +2,24 @@
 import ./machine { Announcement, Name }
 import ./swarm { Partner, Swarm }
 
-pub type Tracker { swarms: Map<Name, Swarm> = Map() }
+const timeout_in_intervals = 3  // One lost datagram mustn't make a machine count as silent.
 
-pub fn Tracker.new() -> Tracker { Tracker {} }
+pub type Seconds = Int where 1 <= it <= 3600
+
+pub type Tracker {
+  pub readonly interval: Seconds,  // how often machines are asked to announce
+  swarms: Map<Name, Swarm> = Map(),
+}
+
+pub fn Tracker.new(interval: Seconds) -> Tracker { Tracker { interval } }
 
 pub fn Tracker.announce(
   edit self,
   release: Name,
   announcement: Announcement,
+  now: MonotonicTime,
   luck: Size,
 ) -> List<Partner> {
-  @swarms.get_or_insert(release, Swarm()).announce(announcement, luck)
+  timeout = Duration.from_seconds(@interval * timeout_in_intervals)
+  @swarms.get_or_insert(release, Swarm(timeout)).announce(announcement, now, luck)
 }
