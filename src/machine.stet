@@ -14,6 +14,7 @@ pub data Announcement {
   name: Name,
   rack: Name,
   endpoint: Endpoint,  // where other machines can copy from it
+  sequence: Int,       // higher in a later announcement, since datagrams can overtake one another
   left: ByteCount,     // how much of the release it still lacks
 }
 

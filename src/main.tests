@@ -15,31 +15,47 @@ fn send(client: Str, request: Str) -> Text {
 
 test "machines meet the others that want the same release" {
   with_server(() => {
-    expect send("a", "announce v1 a r1 7001 500") == "peers v1 30\n"
-    expect send("b", "announce v2 b r1 7002 500") == "peers v2 30\n"
-    expect send("c", "announce v1 c r2 7003 500\n") == "peers v1 30\na 127.0.0.1:7001 far\n"
-    expect send("a", "announce v1 a r1 7001 400") == "peers v1 30\nc 127.0.0.1:7003 far\n"
-    expect send("d", "announce v1 d r2 7004 0")
-      == "peers v1 30\nc 127.0.0.1:7003 near\na 127.0.0.1:7001 far\n"
+    expect send("a", "announce v1 a r1 7001 1 500") == "peers v1 1 30\n"
+    expect send("b", "announce v2 b r1 7002 1 500") == "peers v2 1 30\n"
+    expect send("c", "announce v1 c r2 7003 1 500\n") == "peers v1 1 30\na 127.0.0.1:7001 far\n"
+    expect send("a", "announce v1 a r1 7001 2 400") == "peers v1 2 30\nc 127.0.0.1:7003 far\n"
+    expect send("d", "announce v1 d r2 7004 1 0")
+      == "peers v1 1 30\nc 127.0.0.1:7003 near\na 127.0.0.1:7001 far\n"
   })
 }
 
 test "a machine that's silent for three intervals is left out until it announces again" {
   with_server(() => {
-    _ = send("a", "announce v1 a r1 7001 500")
+    _ = send("a", "announce v1 a r1 7001 1 500")
     wait(89s)
-    expect send("b", "announce v1 b r1 7002 500") == "peers v1 30\na 127.0.0.1:7001 near\n"
+    expect send("b", "announce v1 b r1 7002 1 500") == "peers v1 1 30\na 127.0.0.1:7001 near\n"
     wait(1s)
-    expect send("b", "announce v1 b r1 7002 500") == "peers v1 30\n"
-    _ = send("a", "announce v1 a r1 7001 500")
-    expect send("b", "announce v1 b r1 7002 500") == "peers v1 30\na 127.0.0.1:7001 near\n"
+    expect send("b", "announce v1 b r1 7002 1 500") == "peers v1 1 30\n"
+    _ = send("a", "announce v1 a r1 7001 1 500")
+    expect send("b", "announce v1 b r1 7002 1 500") == "peers v1 1 30\na 127.0.0.1:7001 near\n"
+  })
+}
+
+test "an announcement that arrives late doesn't undo a later one" {
+  with_server(() => {
+    expect send("a", "announce v1 a r1 7001 8 0") == "peers v1 8 30\n"
+    expect send("a", "announce v1 a r1 7001 7 500") == "stale v1 7 8\n"
+    expect send("b", "announce v1 b r1 7002 1 0") == "peers v1 1 30\n"
+  })
+}
+
+test "a machine that lost its copy can start again" {
+  with_server(() => {
+    _ = send("a", "announce v1 a r1 7001 1 0")
+    _ = send("b", "announce v1 b r1 7002 1 0")
+    expect send("a", "announce v1 a r1 7001 2 500") == "peers v1 2 30\nb 127.0.0.1:7002 near\n"
   })
 }
 
 test "a datagram that isn't a request gets no reply" {
   with_server(() => {
     expect send("a", "peers v1\n") == ""
-    expect send("a", "announce v1 a r1 0 500") == ""
+    expect send("a", "announce v1 a r1 0 1 500") == ""
   })
 }
 

@@ -14,11 +14,12 @@ fn parse_endpoint(sender: Addr, port: Str) -> Endpoint? {
 
 fn parse_request(sender: Addr, bytes: [u8]) -> Request? {
   match (try bytes.utf8()).words().list() {
-    ["announce", release, name, rack, port, left] => {
+    ["announce", release, name, rack, port, sequence, left] => {
       announcement = Announcement {
         name: try Name.of(name),
         rack: try Name.of(rack),
         endpoint: try parse_endpoint(sender, port),
+        sequence: try sequence.parse_digits(10),
         left: try left.parse_digits(10),
       }
 
@@ -36,8 +37,15 @@ fn partner_line(partner: Partner) -> Text {
 pub fn answer(edit tracker: Tracker, sender: Addr, datagram: [u8], now: MonotonicTime) -> Text? {
   match try parse_request(sender, datagram) {
     :announce(release, announcement) => {
-      partners = tracker.announce(release, announcement, now, luck: Random.below(1 << 48))
-      "peers {release} {tracker.interval}\n{partners.map(partner_line).join("")}"
+      subject = "{release} {announcement.sequence}"
+      luck = Random.below(1 << 48)
+      partners = tracker.announce(release, announcement, now, luck) catch refusal {
+        return match refusal {
+          :stale(latest_sequence) => "stale {subject} {latest_sequence}\n"
+        }
+      }
+
+      "peers {subject} {tracker.interval}\n{partners.map(partner_line).join("")}"
     }
   }
 }

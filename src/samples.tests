@@ -5,9 +5,9 @@ import ./machine { Announcement }
 pub const start = MonotonicTime.distant_past() + 24h
 
 // Machine `number` is named "m" and that number, and has an address of its own.
-pub fn machine(number: Int, rack: Str = "r1", left: Int = 500) -> Announcement {
+pub fn machine(number: Int, rack: Str = "r1", left: Int = 500, sequence: Int = 1) -> Announcement {
   endpoint = Endpoint { address: :v4(0x0a00_0000 + u32(number)), port: 7000 }
-  Announcement { name: "m{number}", rack, endpoint, left }
+  Announcement { name: "m{number}", rack, endpoint, sequence, left }
 }
 
 pub fn on_loopback(announcement: Announcement, port: u16) -> Announcement {

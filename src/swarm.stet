@@ -5,6 +5,8 @@ import ./partners
 
 pub data Partner { name: Name, endpoint: Endpoint, is_near: Bool }
 
+pub type Refusal = stale(latest_sequence: Int)
+
 pub type Swarm {
   timeout: Duration,  // how long an announcement keeps a machine active
   machines: List<Machine> = [],
@@ -14,6 +16,11 @@ pub type Swarm {
 pub fn Swarm.new(timeout: Duration) -> Swarm { Swarm { timeout } }
 
 fn Swarm.record(edit self, announcement: Announcement, now: MonotonicTime) {
+  known = @machines.find_where(machine => machine.latest.name == announcement.name)
+  if known is some(at) and announcement.sequence < @machines[at].latest.sequence {
+    fail Refusal.stale(@machines[at].latest.sequence)
+  }
+
   // Only one program can listen at an endpoint, so any machine that was there before has gone.
   for edit machine in @machines {
     if machine.latest.endpoint == announcement.endpoint {
@@ -22,14 +29,15 @@ fn Swarm.record(edit self, announcement: Announcement, now: MonotonicTime) {
   }
 
   active_until = now + @timeout
-  if @machines.find_where(machine => machine.latest.name == announcement.name) is some(at) {
+  if known is some(at) {
     @machines[at] = Machine { ..@machines[at], latest: announcement, active_until }
   } else {
     @machines.push(Machine { latest: announcement, active_until })
   }
 }
 
-// Records the announcement, and returns the partners for the machine that made it.
+// Records the announcement, and returns the partners for the machine that made it. One that's
+// been overtaken is refused, or it could make a finished machine look unfinished again.
 pub fn Swarm.announce(
   edit self,
   announcement: Announcement,

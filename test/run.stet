@@ -19,8 +19,8 @@ fn main() {
   if Exec.stream(server, :output)?.next() is none { panic("the tracker didn't start") }
 
   :ok(socket) = Udp.connect("127.0.0.1", port) else panic("no socket")
-  _ = ask(socket, "announce v1 a r1 7001 500")
-  if not ask(socket, "announce v1 b r1 7002 500").contains("a 127.0.0.1:7001") {
+  _ = ask(socket, "announce v1 a r1 7001 1 500")
+  if not ask(socket, "announce v1 b r1 7002 1 500").contains("a 127.0.0.1:7001") {
     panic("b wasn't introduced to a")
   }
 
