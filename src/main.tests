@@ -52,6 +52,31 @@ test "a machine that lost its copy can start again" {
   })
 }
 
+test "progress follows a release from its first copy to silence" {
+  with_server(() => {
+    expect send("x", "progress v1") == "progress v1 downloading=0 finished=0 completed=0 left=0\n"
+    _ = send("origin", "announce v1 origin r0 7000 1 0")
+    _ = send("a", "announce v1 a r1 7001 1 500")
+    _ = send("b", "announce v1 b r1 7002 1 300")
+    expect send("x", "progress v1") == "progress v1 downloading=2 finished=1 completed=0 left=800\n"
+    for _ in 0..3 { _ = send("a", "announce v1 a r1 7001 2 0") }
+    expect send("x", "progress v1") == "progress v1 downloading=1 finished=2 completed=1 left=300\n"
+    wait(90s)
+    expect send("x", "progress v1") == "progress v1 downloading=0 finished=0 completed=1 left=0\n"
+  })
+}
+
+test "machines that all report finishing twice, at once, are each counted once" {
+  with_server(() => {
+    for i in 0..3 { _ = send("{i}", "announce v1 m{i} r1 700{i} 1 500") }
+    _ = simulate(only: [], () => {
+      tasks.map_index(6, i => send("{i}", "announce v1 m{i % 3} r1 700{i % 3} 2 0"))
+    })
+
+    expect send("x", "progress v1") == "progress v1 downloading=0 finished=3 completed=3 left=0\n"
+  })
+}
+
 test "a datagram that isn't a request gets no reply" {
   with_server(() => {
     expect send("a", "peers v1\n") == ""

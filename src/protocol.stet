@@ -1,10 +1,10 @@
 // Reads requests and writes replies. Each is one datagram of text, as README.md describes.
 import addr { Addr, Endpoint }
 import ./machine { Announcement, Name }
-import ./swarm { Partner }
+import ./swarm { Partner, Progress }
 import ./tracker { Tracker }
 
-type Request = announce(release: Name, announcement: Announcement)
+type Request = announce(release: Name, announcement: Announcement) | progress(release: Name)
 
 // A machine gives only its port. The address is the datagram's, so it can't name another host.
 fn parse_endpoint(sender: Addr, port: Str) -> Endpoint? {
@@ -25,12 +25,19 @@ fn parse_request(sender: Addr, bytes: [u8]) -> Request? {
 
       :announce(try Name.of(release), announcement)
     }
+    ["progress", release] => :progress(try Name.of(release))
     else => none
   }
 }
 
 fn partner_line(partner: Partner) -> Text {
   "{partner.name} {partner.endpoint} {if partner.is_near { "near" } else { "far" }}\n"
+}
+
+fn progress_line(release: Name, progress: Progress) -> Text {
+  Progress { downloading, finished, completed, bytes_left } = progress
+  counts = "downloading={downloading} finished={finished} completed={completed}"
+  "progress {release} {counts} left={bytes_left}\n"
 }
 
 // Carries out the request in a datagram, and returns the reply, if it gets one.
@@ -47,5 +54,6 @@ pub fn answer(edit tracker: Tracker, sender: Addr, datagram: [u8], now: Monotoni
 
       "peers {subject} {tracker.interval}\n{partners.map(partner_line).join("")}"
     }
+    :progress(release) => progress_line(release, tracker.progress(release, now))
   }
 }

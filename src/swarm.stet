@@ -1,9 +1,16 @@
 // The machines that want one release.
 import addr { Endpoint }
-import ./machine { Announcement, Machine, Name }
+import ./machine { Announcement, Download, Machine, Name }
 import ./partners
 
 pub data Partner { name: Name, endpoint: Endpoint, is_near: Bool }
+
+pub data Progress {
+  downloading: Int = 0,  // active machines that lack something
+  finished: Int = 0,     // active machines that lack nothing
+  completed: Int = 0,    // downloads that have been completed, even by machines that are now silent
+  bytes_left: i128 = 0,  // what the active machines lack between them
+}
 
 pub type Refusal = stale(latest_sequence: Int)
 
@@ -30,9 +37,11 @@ fn Swarm.record(edit self, announcement: Announcement, now: MonotonicTime) {
 
   active_until = now + @timeout
   if known is some(at) {
-    @machines[at] = Machine { ..@machines[at], latest: announcement, active_until }
+    download = @machines[at].download.after(announcement.is_finished())
+    @machines[at] = Machine { ..@machines[at], latest: announcement, active_until, download }
   } else {
-    @machines.push(Machine { latest: announcement, active_until })
+    download = Download.not_needed.after(announcement.is_finished())
+    @machines.push(Machine { latest: announcement, active_until, download })
   }
 }
 
@@ -57,4 +66,13 @@ pub fn Swarm.announce(
     peer = @machines[at].latest
     Partner { name: peer.name, endpoint: peer.endpoint, is_near: peer.rack == announcement.rack }
   })
+}
+
+pub fn Swarm.progress(self, now: MonotonicTime) -> Progress {
+  Progress {
+    downloading: @machines.count(each => each.is_active(now) and not each.latest.is_finished()),
+    finished: @machines.count(each => each.is_active(now) and each.latest.is_finished()),
+    completed: @machines.count(each => each.download is :completed),
+    bytes_left: @machines.sum(each => i128(if each.is_active(now) { each.latest.left } else { 0 })),
+  }
 }

@@ -66,3 +66,18 @@ test "a machine that moves is only offered at its new place" {
   expect swarm.announce(machine(1), start, luck: 0)
     == [Partner { name: "m0", endpoint: moved.endpoint, is_near: false }]
 }
+
+test "a download is counted once, through silence and a second download" {
+  var swarm = Swarm(90s)
+  for round, left in [500, 0, 0, 500, 0] {
+    elapsed = 1h * round
+    _ = swarm.names_for(machine(0, left: left, sequence: round), elapsed)
+    expect swarm.progress(start + elapsed).completed == min(round, 1)
+  }
+}
+
+test "the largest amounts add up exactly" {
+  var swarm = Swarm(90s)
+  for i in 0..3 { _ = swarm.names_for(machine(i, left: Int.max_value())) }
+  expect "{swarm.progress(start).bytes_left}" == "27670116110564327421"
+}

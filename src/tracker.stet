@@ -1,6 +1,6 @@
 // All that the tracker remembers: a swarm for every release.
 import ./machine { Announcement, Name }
-import ./swarm { Partner, Swarm }
+import ./swarm { Partner, Progress, Swarm }
 
 const timeout_in_intervals = 3  // One lost datagram mustn't make a machine count as silent.
 
@@ -22,4 +22,9 @@ pub fn Tracker.announce(
 ) -> List<Partner> {
   timeout = Duration.from_seconds(@interval * timeout_in_intervals)
   @swarms.get_or_insert(release, Swarm(timeout)).announce(announcement, now, luck)
+}
+
+// A release that nobody has announced has an empty swarm.
+pub fn Tracker.progress(self, release: Name, now: MonotonicTime) -> Progress {
+  @swarms.get(release)?.progress(now) else Progress {}
 }
