@@ -10,6 +10,7 @@ import net
 import serving
 import tasks
 import ./protocol
+import ./tokens { Tokens }
 import ./tracker { Seconds, Tracker }
 
 const max_request_size = 512  // A longer datagram is dropped.
@@ -21,13 +22,15 @@ data Options is cli.Cli {
 
 // Returns true if it was canceled, and false if the socket failed.
 fn serve(socket: net.Socket, interval: Seconds) -> Bool {
+  tokens = Tokens(Clock.monotonic())
   var state = Tracker(interval), datagram = List<u8>()
   loop {
     datagram.clear()
     match Udp.receive(socket, edit datagram, max_request_size) {
       :ok(_, peer) => {
         sender = peer.endpoint() else panic("a UDP sender has an address")
-        if protocol.answer(edit state, sender.address, datagram, Clock.monotonic()) is some(reply) {
+        now = Clock.monotonic()
+        if protocol.answer(edit state, tokens, sender.address, datagram, now) is some(reply) {
           _ = Udp.reply(socket, peer, reply)  // A machine that hears nothing asks again.
         }
       }

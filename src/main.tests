@@ -1,5 +1,5 @@
 // These tests run the real main on a simulated network and clock.
-import server/scenarios { checkpoint, send_sigterm, udp_connect_to, wait, write_bytes }
+import server/scenarios { checkpoint, kill, send_sigterm, start, udp_connect_to, wait, write_bytes }
 
 with scenarios
 
@@ -8,10 +8,19 @@ fn with_server(scenario: fn()) {
 }
 
 // Sends a datagram from the named socket, and returns the reply, or "" if there's none.
-fn send(client: Str, request: Str) -> Text {
+fn send_raw(client: Str, datagram: Str) -> Text {
   udp_connect_to(client, 8090)
-  write_bytes(client, request, 100ms).bytes().utf8_lossy()
+  write_bytes(client, datagram, 100ms).bytes().utf8_lossy()
 }
+
+const no_token = "0000000000000000"
+
+fn get_token(client: Str) -> Text {
+  reply = send_raw(client, "{no_token} progress v1")
+  reply.trim().strip_prefix("token ") else panic("no token in {reply}")
+}
+
+fn send(client: Str, request: Str) -> Text { send_raw(client, "{get_token(client)} {request}") }
 
 test "machines meet the others that want the same release" {
   with_server(() => {
@@ -79,8 +88,56 @@ test "machines that all report finishing twice, at once, are each counted once" 
 
 test "a datagram that isn't a request gets no reply" {
   with_server(() => {
-    expect send("a", "peers v1\n") == ""
-    expect send("a", "announce v1 a r1 0 1 500") == ""
+    expect send_raw("a", "peers v1\n") == ""
+    expect send_raw("a", "announce v1 a r1 0 1 500") == ""
+    expect send_raw("a", "token {get_token("a")}\n") == ""
+    expect send_raw("a", "{get_token("a")} progress v1".pad_end(max_request_size + 1)) == ""
+  })
+}
+
+test "a malformed request gets an error" {
+  with_server(() => {
+    for request in [
+      "",
+      "hello",
+      "progress",
+      "announce v1 a r1 7001 1",
+      "announce v1 a r1 7001 1 500 more",
+      "announce v1 a r1 0 1 500",
+      "announce v1 a r1 65536 1 500",
+      "announce v1 a r1 7001 -1 500",
+      "announce v1 a r1 7001 1 -500",
+      "announce v1 a r1 7001 1 9223372036854775808",
+      "announce v1 é r1 7001 1 500",
+      "announce v1 a\0 r1 7001 1 500",
+      "announce v1 {"a".repeat(81)} r1 7001 1 500",
+    ] {
+      expect send("a", request) == "error bad_request\n"
+    }
+
+    expect send("a", "progress v1").contains("downloading=0 finished=0")
+  })
+}
+
+test "without a valid token, a request does nothing and gets no more bytes than it had" {
+  with_server(() => {
+    expect send_raw("a", "{no_token} announce v1 a r1 7001 1 500") == "token {get_token("a")}\n"
+    expect send("a", "progress v1").contains("downloading=0")
+    expect send_raw("a", "{no_token} 123456").size == 23
+    expect send_raw("a", "{no_token} 12345") == ""
+  })
+}
+
+test "after a restart, machines get new tokens and the swarm fills again" {
+  with_server(() => {
+    old_token = get_token("a")
+    _ = send("a", "announce v1 a r1 7001 1 500")
+    _ = send("a", "announce v1 a r1 7001 2 0")
+    kill()
+    start([])
+    expect send_raw("a", "{old_token} announce v1 a r1 7001 2 0").starts_with("token ")
+    _ = send("a", "announce v1 a r1 7001 2 0")
+    expect send("a", "progress v1") == "progress v1 downloading=0 finished=1 completed=0 left=0\n"
   })
 }
 

@@ -1,8 +1,12 @@
 // Reads requests and writes replies. Each is one datagram of text, as README.md describes.
 import addr { Addr, Endpoint }
+import codec
 import ./machine { Announcement, Name }
 import ./swarm { Partner, Progress }
+import ./tokens { Tokens }
 import ./tracker { Tracker }
+
+const token_digits = 16
 
 type Request = announce(release: Name, announcement: Announcement) | progress(release: Name)
 
@@ -40,9 +44,8 @@ fn progress_line(release: Name, progress: Progress) -> Text {
   "progress {release} {counts} left={bytes_left}\n"
 }
 
-// Carries out the request in a datagram, and returns the reply, if it gets one.
-pub fn answer(edit tracker: Tracker, sender: Addr, datagram: [u8], now: MonotonicTime) -> Text? {
-  match try parse_request(sender, datagram) {
+fn carry_out(edit tracker: Tracker, request: Request, now: MonotonicTime) -> Text {
+  match request {
     :announce(release, announcement) => {
       subject = "{release} {announcement.sequence}"
       luck = Random.below(1 << 48)
@@ -56,4 +59,31 @@ pub fn answer(edit tracker: Tracker, sender: Addr, datagram: [u8], now: Monotoni
     }
     :progress(release) => progress_line(release, tracker.progress(release, now))
   }
+}
+
+// Splits a datagram into its token and the rest. No reply begins this way, so two trackers can't be
+// tricked into answering each other forever.
+fn split_token(datagram: [u8]) -> (u64, [u8])? {
+  (digits, rest) = datagram.cut(' ')
+  if digits.size != token_digits { return none }
+  (try (try codec.from_hex(digits)).be64(0), try rest)
+}
+
+// Carries out the request in a datagram, and returns the reply, if it gets one.
+pub fn answer(
+  edit tracker: Tracker,
+  tokens: Tokens,
+  sender: Addr,
+  datagram: [u8],
+  now: MonotonicTime,
+) -> Text? {
+  (token, rest) = try split_token(datagram)
+  if not tokens.is_valid(token, sender, now) {
+    // The sender may be forged, so it must never get more bytes than were sent.
+    reply = "token {codec.hex(tokens.issue(sender, now).be_bytes())}\n"
+    return if reply.size <= datagram.size { reply } else { none }
+  }
+
+  request = parse_request(sender, rest) else return "error bad_request\n"
+  carry_out(edit tracker, request, now)
 }

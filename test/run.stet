@@ -19,8 +19,9 @@ fn main() {
   if Exec.stream(server, :output)?.next() is none { panic("the tracker didn't start") }
 
   :ok(socket) = Udp.connect("127.0.0.1", port) else panic("no socket")
-  _ = ask(socket, "announce v1 a r1 7001 1 500")
-  if not ask(socket, "announce v1 b r1 7002 1 500").contains("a 127.0.0.1:7001") {
+  token = ask(socket, "0000000000000000 progress v1").trim().trim_prefix("token ")
+  _ = ask(socket, "{token} announce v1 a r1 7001 1 500")
+  if not ask(socket, "{token} announce v1 b r1 7002 1 500").contains("a 127.0.0.1:7001") {
     panic("b wasn't introduced to a")
   }
 
