@@ -86,6 +86,17 @@ test "machines that all report finishing twice, at once, are each counted once" 
   })
 }
 
+test "a release is forgotten after a day of silence" {
+  with_server(() => {
+    _ = send("a", "announce v1 a r1 7001 1 500")
+    _ = send("a", "announce v1 a r1 7001 2 0")
+    wait(24h, jumps: 2)
+    expect send("a", "progress v1").contains("completed=1")
+    wait(3m)
+    expect send("a", "progress v1").contains("completed=0")
+  })
+}
+
 test "a datagram that isn't a request gets no reply" {
   with_server(() => {
     expect send_raw("a", "peers v1\n") == ""

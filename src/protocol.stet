@@ -45,6 +45,7 @@ fn progress_line(release: Name, progress: Progress) -> Text {
 }
 
 fn carry_out(edit tracker: Tracker, request: Request, now: MonotonicTime) -> Text {
+  tracker.sweep(now)
   match request {
     :announce(release, announcement) => {
       subject = "{release} {announcement.sequence}"
@@ -52,6 +53,7 @@ fn carry_out(edit tracker: Tracker, request: Request, now: MonotonicTime) -> Tex
       partners = tracker.announce(release, announcement, now, luck) catch refusal {
         return match refusal {
           :stale(latest_sequence) => "stale {subject} {latest_sequence}\n"
+          :full => "full {subject}\n"
         }
       }
 

@@ -12,21 +12,44 @@ pub data Progress {
   bytes_left: i128 = 0,  // what the active machines lack between them
 }
 
-pub type Refusal = stale(latest_sequence: Int)
+pub type Refusal = stale(latest_sequence: Int) | full
 
+// A silent machine stays in `machines` for a while, so that its download is counted exactly once if
+// it comes back.
 pub type Swarm {
   timeout: Duration,  // how long an announcement keeps a machine active
+  max_machines: Size,
   machines: List<Machine> = [],
   turn_count: Int = 0,  // how many introductions it has made
+  forgotten_downloads: Int = 0,  // completed by machines that are no longer in `machines`
+  pub readonly active_until: MonotonicTime = MonotonicTime.distant_past(),  // when all are silent
 }
 
-pub fn Swarm.new(timeout: Duration) -> Swarm { Swarm { timeout } }
+pub fn Swarm.new(timeout: Duration, max_machines: Size) -> Swarm { Swarm { timeout, max_machines } }
+
+// Drops the machines that were already silent at `cutoff`. Their downloads still count.
+pub fn Swarm.forget_silent(edit self, cutoff: MonotonicTime) {
+  @forgotten_downloads += @machines.count(
+    each => not each.is_active(cutoff) and each.has_completed()
+  )
+  @machines.retain(each => each.is_active(cutoff))
+}
+
+// If the swarm is full, drops the machine that's been silent longest.
+fn Swarm.make_room(edit self, now: MonotonicTime) {
+  if @machines.size < @max_machines { return }
+  oldest = @machines.find_min_by(each => each.active_until) else fail Refusal.full
+  if @machines[oldest].is_active(now) { fail Refusal.full }
+  if @machines.swap_remove(oldest).has_completed() { @forgotten_downloads += 1 }
+}
 
 fn Swarm.record(edit self, announcement: Announcement, now: MonotonicTime) {
   known = @machines.find_where(machine => machine.latest.name == announcement.name)
   if known is some(at) and announcement.sequence < @machines[at].latest.sequence {
     fail Refusal.stale(@machines[at].latest.sequence)
   }
+
+  if known is none { @make_room(now) }
 
   // Only one program can listen at an endpoint, so any machine that was there before has gone.
   for edit machine in @machines {
@@ -36,6 +59,7 @@ fn Swarm.record(edit self, announcement: Announcement, now: MonotonicTime) {
   }
 
   active_until = now + @timeout
+  @active_until = max(@active_until, active_until)
   if known is some(at) {
     download = @machines[at].download.after(announcement.is_finished())
     @machines[at] = Machine { ..@machines[at], latest: announcement, active_until, download }
@@ -72,7 +96,7 @@ pub fn Swarm.progress(self, now: MonotonicTime) -> Progress {
   Progress {
     downloading: @machines.count(each => each.is_active(now) and not each.latest.is_finished()),
     finished: @machines.count(each => each.is_active(now) and each.latest.is_finished()),
-    completed: @machines.count(each => each.download is :completed),
+    completed: @forgotten_downloads + @machines.count(each => each.has_completed()),
     bytes_left: @machines.sum(each => i128(if each.is_active(now) { each.latest.left } else { 0 })),
   }
 }

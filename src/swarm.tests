@@ -9,7 +9,9 @@ fn fleet(rack_count: Int, rack_size: Int) -> List<Announcement> {
 // Has every machine announce in order, once to join and then `round_count` more times. Returns the
 // introductions of those later rounds.
 fn introductions(machines: [Announcement], round_count: Int) -> List<(Announcement, Partner)> {
-  var swarm = Swarm(90s), rng = random.new(1), made = List<(Announcement, Partner)>()
+  var swarm = Swarm(90s, max_machines: 100)
+  var rng = random.new(1)
+  var made = List<(Announcement, Partner)>()
   for round in 0..=round_count {
     for asker in machines {
       list = swarm.announce(asker, start, luck: rng.below(1 << 48))
@@ -44,14 +46,14 @@ fn Swarm.names_for(edit self, asker: Announcement, elapsed: Duration = 0s) -> Li
 }
 
 test "a machine is active until exactly the timeout" {
-  var swarm = Swarm(90s)
+  var swarm = Swarm(90s, max_machines: 100)
   _ = swarm.names_for(machine(0))
   expect swarm.names_for(machine(1), 90s - 1us) == ["m0"]
   expect swarm.names_for(machine(1), 90s) == []
 }
 
 test "a machine that finishes under a new name isn't offered to finished ones under the old" {
-  var swarm = Swarm(90s)
+  var swarm = Swarm(90s, max_machines: 100)
   _ = swarm.names_for(machine(0))
   _ = swarm.names_for(Announcement { ..machine(0, left: 0), name: "renamed" })
   expect swarm.names_for(machine(1, left: 0)) == []
@@ -59,7 +61,7 @@ test "a machine that finishes under a new name isn't offered to finished ones un
 }
 
 test "a machine that moves is only offered at its new place" {
-  var swarm = Swarm(90s)
+  var swarm = Swarm(90s, max_machines: 100)
   _ = swarm.names_for(machine(0))
   moved = Announcement { ..machine(5, "r2"), name: "m0" }
   expect swarm.names_for(moved) == []
@@ -68,7 +70,7 @@ test "a machine that moves is only offered at its new place" {
 }
 
 test "a download is counted once, through silence and a second download" {
-  var swarm = Swarm(90s)
+  var swarm = Swarm(90s, max_machines: 100)
   for round, left in [500, 0, 0, 500, 0] {
     elapsed = 1h * round
     _ = swarm.names_for(machine(0, left: left, sequence: round), elapsed)
@@ -77,7 +79,28 @@ test "a download is counted once, through silence and a second download" {
 }
 
 test "the largest amounts add up exactly" {
-  var swarm = Swarm(90s)
+  var swarm = Swarm(90s, max_machines: 100)
   for i in 0..3 { _ = swarm.names_for(machine(i, left: Int.max_value())) }
   expect "{swarm.progress(start).bytes_left}" == "27670116110564327421"
+}
+
+test "a full swarm refuses a newcomer until someone is silent, and keeps its count" {
+  var swarm = Swarm(90s, max_machines: 2)
+  _ = swarm.names_for(machine(0))
+  _ = swarm.names_for(machine(0, left: 0))
+  _ = swarm.names_for(machine(1), 10s)
+  expect swarm.names_for(machine(2), 89s) fails :full
+  expect swarm.names_for(machine(1), 89s) == ["m0"]
+  expect swarm.names_for(machine(2), 90s) == ["m1"]
+  expect swarm.progress(start + 90s).completed == 1
+}
+
+test "a forgotten machine that repeats its last announcement isn't counted again" {
+  var swarm = Swarm(90s, max_machines: 100)
+  _ = swarm.names_for(machine(0))
+  _ = swarm.names_for(machine(0, left: 0))
+  swarm.forget_silent(start + 90s)
+  expect swarm.machines.is_empty()
+  _ = swarm.names_for(machine(0, left: 0), 25h)
+  expect swarm.progress(start + 25h) == Progress { finished: 1, completed: 1 }
 }

@@ -1,0 +1,23 @@
+import ./samples { machine, start }
+
+test "a full tracker refuses a new release until a swarm is empty, and drops the oldest" {
+  var tracker = Tracker(30, Limits { max_releases: 2 })
+  _ = tracker.announce("v1", machine(0), start, luck: 0)
+  _ = tracker.announce("v2", machine(0), start + 1s, luck: 0)
+  expect tracker.announce("v3", machine(0), start + 89s, luck: 0) fails :full
+  _ = tracker.announce("v1", machine(1), start + 89s, luck: 0)
+  _ = tracker.announce("v3", machine(0), start + 1h, luck: 0)
+  expect tracker.swarms.keys().sorted() == ["v1", "v3"]
+}
+
+test "a machine is forgotten after a day of silence, though its swarm lives on" {
+  var tracker = Tracker(30)
+  _ = tracker.announce("v1", machine(0, sequence: 9), start, luck: 0)
+  _ = tracker.announce("v1", machine(1), start + 24h, luck: 0)
+  tracker.sweep(start + 24h)
+  expect tracker.announce("v1", machine(0), start + 24h, luck: 0) fails :stale(9)
+
+  later = start + 24h + 90s
+  tracker.sweep(later)
+  expect tracker.announce("v1", machine(0), later, luck: 0).is_empty()
+}
