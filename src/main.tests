@@ -86,6 +86,17 @@ test "machines that all report finishing twice, at once, are each counted once" 
   })
 }
 
+test "every swarm's progress is listed, a page at a time" {
+  with_server(() => {
+    expect send("a", "releases") == "releases end\n"
+    for i in reverse 1..=7 { _ = send("a", "announce v{i} a r1 7001 1 {i}") }
+    lines = List.filled_by(8, i => "progress v{i} downloading=1 finished=0 completed=0 left={i}\n")
+    expect send("a", "releases") == "releases more\n{lines[1..7].join("")}"
+    expect send("a", "releases v6") == "releases end\n{lines[7]}"
+    expect send("a", "releases v1") == "releases end\n{lines[2..].join("")}"
+  })
+}
+
 test "a release is forgotten after a day of silence" {
   with_server(() => {
     _ = send("a", "announce v1 a r1 7001 1 500")

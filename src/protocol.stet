@@ -7,8 +7,12 @@ import ./tokens { Tokens }
 import ./tracker { Tracker }
 
 const token_digits = 16
+const releases_per_page = 6  // Any more, and a reply could be fragmented.
 
-type Request = announce(release: Name, announcement: Announcement) | progress(release: Name)
+type Request =
+  | announce(release: Name, announcement: Announcement)
+  | progress(release: Name)
+  | releases(after: Text)
 
 // A machine gives only its port. The address is the datagram's, so it can't name another host.
 fn parse_endpoint(sender: Addr, port: Str) -> Endpoint? {
@@ -30,6 +34,8 @@ fn parse_request(sender: Addr, bytes: [u8]) -> Request? {
       :announce(try Name.of(release), announcement)
     }
     ["progress", release] => :progress(try Name.of(release))
+    ["releases"] => :releases("")
+    ["releases", after] => :releases(try Name.of(after))
     else => none
   }
 }
@@ -42,6 +48,21 @@ fn progress_line(release: Name, progress: Progress) -> Text {
   Progress { downloading, finished, completed, bytes_left } = progress
   counts = "downloading={downloading} finished={finished} completed={completed}"
   "progress {release} {counts} left={bytes_left}\n"
+}
+
+fn releases_page(tracker: Tracker, after: Str, now: MonotonicTime) -> Text {
+  releases = tracker.releases_after(after)
+  var reply: Text = if releases.size > releases_per_page {
+    "releases more\n"
+  } else {
+    "releases end\n"
+  }
+
+  for release in releases.first_items(releases_per_page) {
+    reply.add(progress_line(release, tracker.progress(release, now)))
+  }
+
+  reply
 }
 
 fn carry_out(edit tracker: Tracker, request: Request, now: MonotonicTime) -> Text {
@@ -60,6 +81,7 @@ fn carry_out(edit tracker: Tracker, request: Request, now: MonotonicTime) -> Tex
       "peers {subject} {tracker.interval}\n{partners.map(partner_line).join("")}"
     }
     :progress(release) => progress_line(release, tracker.progress(release, now))
+    :releases(after) => releases_page(tracker, after, now)
   }
 }
 

@@ -56,3 +56,8 @@ pub fn Tracker.announce(
 pub fn Tracker.progress(self, release: Name, now: MonotonicTime) -> Progress {
   @swarms.get(release)?.progress(now) else Progress {}
 }
+
+// Returns the releases whose names sort after `cursor`, in order.
+pub fn Tracker.releases_after(self, cursor: Str) -> List<Name> {
+  @swarms.keys().filter(release => release > cursor).sorted()
+}
