@@ -1,29 +1,93 @@
-// Tries the built tracker on real sockets.
+// Tries the built tracker on real sockets, with the largest swarm and the most releases.
 import exec
 import net
 import settings
 
-fn ask(socket: net.Socket, request: Str) -> Text {
-  if Udp.write(socket, request) is not :sent { panic("couldn't send {request}") }
-  var reply = List<u8>()
-  if Udp.receive(socket, edit reply, 65_536) is not :ok(_, _) { panic("no reply to {request}") }
-  reply.utf8_lossy()
+const machine_count = 5000
+const rack_size = 40
+const release_count = 500
+
+type Client { socket: net.Socket, token: Text = "0000000000000000" }
+
+fn Client.ask(edit self, request: Str) -> Text {
+  if Udp.write(@socket, "{@token} {request}") is not :sent { panic("couldn't send {request}") }
+  var bytes = List<u8>()
+  if Udp.receive(@socket, edit bytes, 65_536) is not :ok(_, _) { panic("no reply to {request}") }
+  reply = bytes.utf8_lossy()
+  token = reply.strip_prefix("token ") else return reply
+  @token = token.trim()
+  @ask(request)
+}
+
+fn Client.announce(edit self, release: Str, machine: Int, sequence: Int, left: Int) -> Text {
+  @ask("announce {release} m{machine} r{machine / rack_size} {1000 + machine} {sequence} {left}")
+}
+
+fn check(is_right: Bool, reply: Str) {
+  if not is_right { panic("wrong reply: {reply}") }
+}
+
+fn partners_in(reply: Str) -> List<Int> {
+  reply.lines()[1..].map(line => line[1..].cut(' ').0.to_int() else panic("bad line: {line}"))
+}
+
+fn roll_out(edit client: Client) {
+  for machine in 0..machine_count { _ = client.announce("v0", machine, sequence: 1, left: 1000) }
+  refusal = client.announce("v0", machine_count, sequence: 1, left: 1000)
+  check(refusal == "full v0 1\n", refusal)
+
+  for machine in 0..machine_count {
+    reply = client.announce("v0", machine, sequence: 2, left: 500)
+    partners = partners_in(reply)
+    near_count = partners.count(partner => partner / rack_size == machine / rack_size)
+    check(partners.size == 8 and near_count == 7 and not partners.has(machine), reply)
+  }
+
+  // Machines finish in order, so only later ones are useful, and each says so twice.
+  for machine in 0..machine_count {
+    for _ in 0..2 {
+      reply = client.announce("v0", machine, sequence: 3, left: 0)
+      partners = partners_in(reply)
+      check(partners.size == min(machine_count - 1 - machine, 8), reply)
+      check(partners.all(partner => partner > machine), reply)
+    }
+  }
+
+  report = client.ask("progress v0")
+  check(report == "progress v0 downloading=0 finished=5000 completed=5000 left=0\n", report)
+}
+
+fn fill_with_releases(edit client: Client) {
+  for number in 1..release_count { _ = client.announce("v{number}", 0, sequence: 1, left: 1) }
+  refusal = client.announce("extra", 0, sequence: 1, left: 1)
+  check(refusal == "full extra 1\n", refusal)
+
+  var listed = List<Text>()
+  loop {
+    page = client.ask("releases {listed.last() else ""}")
+    for line in page.lines()[1..] {
+      listed.push(line.words().get(1) else panic("bad line: {line}"))
+    }
+
+    if page.starts_with("releases end") { break }
+  }
+
+  check(listed == List.filled_by(release_count, number => "v{number}").sorted(), listed.join(" "))
 }
 
 fn main() {
   program = Env.get("PROGRAM") else panic("PROGRAM isn't set")
   port = settings.port("PORT") else panic("PORT isn't set")
-  command = exec.any_program(program, ["--listen", "127.0.0.1:{port}"])
+
+  // The interval is long so that nobody goes silent, however slow this machine is.
+  command = exec.any_program(program, ["--listen", "127.0.0.1:{port}", "--interval", "3600"])
   :started(server) = exec.start(command, exec.Start { output: :pipe, error: :inherit })
     else panic("the tracker didn't start")
   if Exec.stream(server, :output)?.next() is none { panic("the tracker didn't start") }
 
   :ok(socket) = Udp.connect("127.0.0.1", port) else panic("no socket")
-  token = ask(socket, "0000000000000000 progress v1").trim().trim_prefix("token ")
-  _ = ask(socket, "{token} announce v1 a r1 7001 1 500")
-  if not ask(socket, "{token} announce v1 b r1 7002 1 500").contains("a 127.0.0.1:7001") {
-    panic("b wasn't introduced to a")
-  }
-
+  var client = Client { socket }
+  roll_out(edit client)
+  fill_with_releases(edit client)
   if exec.stop(server, :term, 10s) is not :exited(0) { panic("the tracker didn't stop cleanly") }
 }
