@@ -13,6 +13,73 @@ fn is_useful(asker: Announcement, peer: Announcement) -> Bool {
   not is_itself and not (asker.is_finished() and peer.is_finished()) and can_reach(asker, peer)
 }
 
+// What "useful" means in the claims. It repeats the code on purpose, so that one slip can't change
+// both.
+pub spec fn may_meet(asker: Announcement, peer: Machine, now: MonotonicTime) -> Bool {
+  now < peer.active_until
+    and peer.latest.name != asker.name
+    and peer.latest.endpoint != asker.endpoint
+    and (asker.left > 0 or peer.latest.left > 0)
+    and (asker.endpoint.address.scope() is :loopback
+      or peer.latest.endpoint.address.scope() is not :loopback)
+}
+
+pub spec fn is_far(asker: Announcement, peer: Machine) -> Bool { peer.latest.rack != asker.rack }
+
+spec fn has_priority(asker: Announcement, peer: Machine, rival: Machine) -> Bool {
+  if is_far(asker, peer) == is_far(asker, rival) {
+    peer.last_turn < rival.last_turn
+  } else {
+    is_far(asker, rival)
+  }
+}
+
+spec fn is_in_turn_order(machines: [Machine], queue: [Size]) -> Bool {
+  every later in 0..queue.size {
+    every earlier in 0..later {
+      machines[queue[earlier]].last_turn <= machines[queue[later]].last_turn
+    }
+  }
+}
+
+// Returns the positions of the useful peers in the asker's rack, and of those outside it. Each list
+// begins with the peer that has waited longest.
+fn queues(
+  machines: [Machine],
+  asker: Announcement,
+  now: MonotonicTime,
+) -> (List<Size>, List<Size>) {
+  claim every at in result.0 {
+    at < machines.size and may_meet(asker, machines[at], now) and not is_far(asker, machines[at])
+  }
+
+  claim every at in result.1 {
+    at < machines.size and may_meet(asker, machines[at], now) and is_far(asker, machines[at])
+  }
+
+  claim every at, peer in machines {
+    if may_meet(asker, peer, now) { result.0.has(at) or result.1.has(at) }
+  }
+
+  claim result.0.size + result.1.size == machines.count(peer => may_meet(asker, peer, now))
+  claim result.0.all_distinct(at => at) and result.1.all_distinct(at => at)
+  claim is_in_turn_order(machines, result.0) and is_in_turn_order(machines, result.1)
+
+  var near = List<Size>(), far = List<Size>()
+  for at, peer in machines {
+    invariant every done in 0..at {
+      if may_meet(asker, machines[done], now) { near.has(done) or far.has(done) }
+    }
+
+    if not peer.is_active(now) or not is_useful(asker, peer.latest) { continue }
+    if peer.latest.rack == asker.rack { near.push(at) } else { far.push(at) }
+  }
+
+  near.sort_by(at => machines[at].last_turn)
+  far.sort_by(at => machines[at].last_turn)
+  (near, far)
+}
+
 // Returns the positions in `machines` of the asker's partners, with those in its own rack first.
 // Of equally near peers, those that have waited longest for a turn are chosen.
 //
@@ -24,15 +91,40 @@ pub fn choose(
   now: MonotonicTime,
   luck: Size,
 ) -> List<Size> {
-  var near = List<Size>(), far = List<Size>()
-  for at, peer in machines {
-    if not peer.is_active(now) or not is_useful(asker, peer.latest) { continue }
-    if peer.latest.rack == asker.rack { near.push(at) } else { far.push(at) }
+  claim every at in result { at < machines.size and may_meet(asker, machines[at], now) }
+  claim result.all_distinct(at => at)
+  claim result.size == min(max_partners, machines.count(peer => may_meet(asker, peer, now)))
+  claim if machines.any(peer => may_meet(asker, peer, now) and is_far(asker, peer)) {
+    result.size > 0 and is_far(asker, machines[result[result.size - 1]])
   }
 
-  near.sort_by(at => machines[at].last_turn)
-  far.sort_by(at => machines[at].last_turn)
+  // Apart from the last place, nobody is passed over for a peer that's farther or had a later turn.
+  claim every at, peer in machines {
+    if may_meet(asker, peer, now) and not result.has(at) {
+      every place in 0..result.size - 1 { not has_priority(asker, peer, machines[result[place]]) }
+    }
+  }
+
+  (near, far) = queues(machines, asker, now)
   if far.is_empty() { return copy near.first_items(max_partners) }
-  bridge = far.remove(luck % far.size)
-  (near + far).first_items(max_partners - 1) + [bridge]
+  drawn = luck % far.size
+  queue = near[..] + far[..drawn] + far[drawn + 1..]
+  prove every at in near { queue.has(at) }
+  prove every i in 0..far.size {
+    if i != drawn {
+      queue[near.size + if i < drawn { i } else { i - 1 }] == far[i]
+    }
+  }
+
+  prove every at, peer in machines {
+    if may_meet(asker, peer, now) and at != far[drawn] { queue.has(at) }
+  }
+
+  prove every later in 0..queue.size {
+    every earlier in 0..later {
+      not has_priority(asker, machines[queue[later]], machines[queue[earlier]])
+    }
+  }
+
+  queue.first_items(max_partners - 1) + [far[drawn]]
 }
