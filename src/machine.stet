@@ -40,5 +40,3 @@ pub data Machine {
 }
 
 pub fn Machine.is_active(self, now: MonotonicTime) -> Bool { now < @active_until }
-
-pub fn Machine.has_completed(self) -> Bool { @download is :completed }

@@ -1,7 +1,7 @@
 // The machines that want one release.
 import addr { Endpoint }
 import ./machine { Announcement, Download, Machine, Name }
-import ./partners
+import ./partners { is_far, may_meet }
 
 pub data Partner { name: Name, endpoint: Endpoint, is_near: Bool }
 
@@ -21,29 +21,106 @@ pub type Swarm {
   max_machines: Size,
   machines: List<Machine> = [],
   turn_count: Int = 0,  // how many introductions it has made
-  forgotten_downloads: Int = 0,  // completed by machines that are no longer in `machines`
+  completed: Int = 0,  // downloads, including those of machines that it has forgotten
   pub readonly active_until: MonotonicTime = MonotonicTime.distant_past(),  // when all are silent
+}
+  claim @machines.all_distinct(each => each.latest.name)
+  claim @machines.size <= @max_machines
+  claim every each in @machines { each.active_until <= @active_until }
+  claim every each in @machines {
+    if each.download is :under_way { each.latest.left > 0 }
+  }
+
+spec fn Swarm.has_download(self, name: Name, download: Download) -> Bool {
+  any each in @machines { each.latest.name == name and each.download == download }
+}
+
+spec fn Swarm.must_refuse(self, announcement: Announcement, now: MonotonicTime) -> Bool {
+  is_stale = any each in @machines {
+    each.latest.name == announcement.name and each.latest.sequence > announcement.sequence
+  }
+
+  is_full = @machines.size == @max_machines and every each in @machines {
+    each.latest.name != announcement.name and now < each.active_until
+  }
+
+  is_stale or is_full
+}
+
+spec fn Swarm.newly_completed(self, announcement: Announcement, now: MonotonicTime) -> Int {
+  is_completion = announcement.left == 0 and @has_download(announcement.name, :under_way)
+  if is_completion and not @must_refuse(announcement, now) { 1 } else { 0 }
+}
+
+spec fn describes(partner: Partner, peer: Machine, asker: Announcement) -> Bool {
+  partner.name == peer.latest.name
+    and partner.endpoint == peer.latest.endpoint
+    and partner.is_near != is_far(asker, peer)
 }
 
 pub fn Swarm.new(timeout: Duration, max_machines: Size) -> Swarm { Swarm { timeout, max_machines } }
 
 // Drops the machines that were already silent at `cutoff`. Their downloads still count.
 pub fn Swarm.forget_silent(edit self, cutoff: MonotonicTime) {
-  @forgotten_downloads += @machines.count(
-    each => not each.is_active(cutoff) and each.has_completed()
-  )
+  claim @machines == (old @machines).filter(each => cutoff < each.active_until)
+
   @machines.retain(each => each.is_active(cutoff))
 }
 
 // If the swarm is full, drops the machine that's been silent longest.
 fn Swarm.make_room(edit self, now: MonotonicTime) {
+  claim fails
+    == (old @machines.size == @max_machines
+      and (old @machines).all(each => now < each.active_until))
+  claim if fails { identical(self, old self) } else { @machines.size < @max_machines }
+  claim every each in @machines { (old @machines).has(each) }
+  claim every each in old @machines {
+    if now < each.active_until { @machines.has(each) }
+  }
+
   if @machines.size < @max_machines { return }
   oldest = @machines.find_min_by(each => each.active_until) else fail Refusal.full
   if @machines[oldest].is_active(now) { fail Refusal.full }
-  if @machines.swap_remove(oldest).has_completed() { @forgotten_downloads += 1 }
+  _ = @machines.swap_remove(oldest)
 }
 
 fn Swarm.record(edit self, announcement: Announcement, now: MonotonicTime) {
+  claim fails == (old self).must_refuse(announcement, now)
+  claim if fails { identical(self, old self) }
+  claim @completed == old @completed + (old self).newly_completed(announcement, now)
+
+  claim if @completed > old @completed or (old self).has_download(announcement.name, :completed) {
+    @has_download(announcement.name, :completed)
+  }
+
+  // The announcement takes effect, and its machine is the only active one at that endpoint.
+  claim if succeeds {
+    any each in @machines {
+      each.latest == announcement and each.active_until == now + @timeout
+    }
+  }
+
+  claim if succeeds {
+    every each in @machines {
+      each.latest == announcement
+        or each.latest.endpoint != announcement.endpoint
+        or each.active_until <= now
+    }
+  }
+
+  // Other machines are left alone, except that they may stop being active.
+  claim every each in @machines {
+    each.latest.name == announcement.name or any earlier in old @machines {
+      each.latest == earlier.latest
+        and each.download == earlier.download
+        and each.active_until <= earlier.active_until
+    }
+  }
+
+  claim every each in old @machines {
+    if may_meet(announcement, each, now) { @machines.has(each) }
+  }
+
   known = @machines.find_where(machine => machine.latest.name == announcement.name)
   if known is some(at) and announcement.sequence < @machines[at].latest.sequence {
     fail Refusal.stale(@machines[at].latest.sequence)
@@ -62,10 +139,26 @@ fn Swarm.record(edit self, announcement: Announcement, now: MonotonicTime) {
   @active_until = max(@active_until, active_until)
   if known is some(at) {
     download = @machines[at].download.after(announcement.is_finished())
+    if download is :completed and @machines[at].download is not :completed { @completed += 1 }
     @machines[at] = Machine { ..@machines[at], latest: announcement, active_until, download }
   } else {
     download = Download.not_needed.after(announcement.is_finished())
     @machines.push(Machine { latest: announcement, active_until, download })
+  }
+}
+
+// Sends the chosen machines to the back of the line. Each gets a turn of its own, since if they
+// shared one, the same machines would win every tie.
+fn Swarm.give_turns(edit self, chosen: [Size]) {
+  require every at in chosen { at < @machines.size }
+  claim @machines.size == old @machines.size
+  claim every at, each in old @machines {
+    @machines[at] == Machine { ..each, last_turn: @machines[at].last_turn }
+  }
+
+  for at in chosen {
+    @turn_count += 1
+    @machines[at].last_turn = @turn_count
   }
 }
 
@@ -77,15 +170,43 @@ pub fn Swarm.announce(
   now: MonotonicTime,
   luck: Size,
 ) -> List<Partner> {
-  @record(announcement, now)
-  chosen = partners.choose(@machines, announcement, now, luck)
-
-  // Each gets a turn of its own. If they shared one, the same machines would win every tie.
-  for at in chosen {
-    @turn_count += 1
-    @machines[at].last_turn = @turn_count
+  // Every partner is another machine, still active, and the two aren't both finished.
+  claim if succeeds {
+    every partner in result {
+      any peer in old @machines {
+        describes(partner, peer, announcement) and may_meet(announcement, peer, now)
+      }
+    }
   }
 
+  claim if succeeds {
+    every peer in old @machines {
+      if may_meet(announcement, peer, now) and is_far(announcement, peer) {
+        any partner in result { not partner.is_near }
+      }
+    }
+  }
+
+  claim fails == (old self).must_refuse(announcement, now)
+  claim @completed == old @completed + (old self).newly_completed(announcement, now)
+
+  // A repeat counts for nothing, and nor does anything from a machine that's been counted.
+  claim if (old @machines).any(each => each.latest == announcement) { @completed == old @completed }
+  claim if (old self).has_download(announcement.name, :completed) { @completed == old @completed }
+
+  // Nothing that a machine announces makes the swarm forget that it's been counted.
+  claim if @completed > old @completed or (old self).has_download(announcement.name, :completed) {
+    @has_download(announcement.name, :completed)
+  }
+
+  // Later lists go by this announcement.
+  claim if succeeds {
+    any each in @machines { each.latest == announcement }
+  }
+
+  @record(announcement, now)
+  chosen = partners.choose(@machines, announcement, now, luck)
+  @give_turns(chosen)
   chosen.map(at => {
     peer = @machines[at].latest
     Partner { name: peer.name, endpoint: peer.endpoint, is_near: peer.rack == announcement.rack }
@@ -96,7 +217,7 @@ pub fn Swarm.progress(self, now: MonotonicTime) -> Progress {
   Progress {
     downloading: @machines.count(each => each.is_active(now) and not each.latest.is_finished()),
     finished: @machines.count(each => each.is_active(now) and each.latest.is_finished()),
-    completed: @forgotten_downloads + @machines.count(each => each.has_completed()),
+    completed: @completed,
     bytes_left: @machines.sum(each => i128(if each.is_active(now) { each.latest.left } else { 0 })),
   }
 }
