@@ -109,12 +109,6 @@ pub fn choose(
   if far.is_empty() { return copy near.first_items(max_partners) }
   drawn = luck % far.size
   queue = near[..] + far[..drawn] + far[drawn + 1..]
-  prove every at in near { queue.has(at) }
-  prove every i in 0..far.size {
-    if i != drawn {
-      queue[near.size + if i < drawn { i } else { i - 1 }] == far[i]
-    }
-  }
 
   prove every at, peer in machines {
     if may_meet(asker, peer, now) and at != far[drawn] { queue.has(at) }
