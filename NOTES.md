@@ -16,3 +16,15 @@ SPEC.md leaves these open. Each has the answer that the tracker gives today.
 5. Nobody is sent to a machine that has gone silent.
 6. Nearby peers come first, and equally near ones take turns.
 7. No datagram, however malformed, stops the tracker.
+
+## Other rules
+- A machine is known by its name. If it announces from a new address, port or rack, it has moved.
+- If another name announces the same address and port for a release, the earlier machine stops being active at once.
+- A machine that announces over loopback is only offered to others that do, since that address would lead any other host back to itself. So a build server on the tracker's host should use the host's network address.
+- IPv4 and IPv6 machines are offered to each other.
+- An announcement with the same sequence as the latest is accepted, and may get a different list. A stale one doesn't keep its machine active.
+- A finished machine may announce that it lacks something again. It gets partners as usual, but its second download isn't counted.
+- A machine is forgotten a day after it stops being active, or sooner if a full swarm needs its place, and the longest silent goes first. Its download stays in the count, and if it comes back, it's a new machine.
+- A release and its count are forgotten a day after its last machine stops being active, or sooner if a full tracker needs its place. An unknown release's progress is all zeros.
+- A request without a valid token gets no reply if it's shorter than the `token` reply would be. Every real command is long enough.
+- The exit code is 0 after SIGTERM, 2 for a bad option, and 1 if the socket can't be opened or fails.
