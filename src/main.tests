@@ -1,10 +1,16 @@
 // These tests run the real main on a simulated network and clock.
-import server/scenarios { checkpoint, kill, send_sigterm, start, udp_connect_to, wait, write_bytes }
+import server/scenarios {
+  checkpoint, kill, run_command, send_sigterm, start, udp_connect_to, wait, write_bytes,
+}
 
 with scenarios
 
 fn with_server(scenario: fn()) {
   scenarios.run(main, settings: ["--listen", "127.0.0.1:8090"], scenario)
+}
+
+fn with_interval(seconds: Int, scenario: fn()) {
+  scenarios.run(main, settings: ["--listen", "127.0.0.1:8090", "--interval", "{seconds}"], scenario)
 }
 
 // Sends a datagram from the named socket, and returns the reply, or "" if there's none.
@@ -42,6 +48,37 @@ test "a machine that's silent for three intervals is left out until it announces
     expect send("b", "announce v1 b r1 7002 1 500") == "peers v1 1 30\n"
     _ = send("a", "announce v1 a r1 7001 1 500")
     expect send("b", "announce v1 b r1 7002 1 500") == "peers v1 1 30\na 127.0.0.1:7001 near\n"
+  })
+}
+
+test "--interval sets how often machines are asked to announce, and when they count as silent" {
+  seconds = each(1, 7, 45, 3600)
+  with_interval(seconds, () => {
+    header = "peers v1 1 {seconds}\n"
+    expect send("a", "announce v1 a r1 7001 1 500") == header
+
+    // The margin is for the 50 ms or so that a `send` takes.
+    wait(Duration.from_seconds(3 * seconds) - 200ms, jumps: 2)
+    expect send("b", "announce v1 b r1 7002 1 300") == "{header}a 127.0.0.1:7001 near\n"
+    wait(200ms)
+    expect send("b", "announce v1 b r1 7002 1 300") == header
+    expect send("x", "progress v1") == "progress v1 downloading=1 finished=0 completed=0 left=300\n"
+  })
+}
+
+test "the last place on a list is drawn at random" {
+  with_server(() => {
+    for i in 0..3 { _ = send("a", "announce v1 far{i} r2 700{i} 1 500") }
+    for i in 0..7 { _ = send("a", "announce v1 near{i} r1 710{i} 1 500") }
+
+    // Rack r1 fills the other places. A fixed order would always follow one peer with the same one.
+    drawn = List.filled_by(200, _ => {
+      reply = send("a", "announce v1 a r1 7200 1 500")
+      copy reply.lines()[8]
+    })
+
+    successions = Set.of(List.filled_by(drawn.size - 1, i => drawn[i] + drawn[i + 1]))
+    expect successions.size == 3 * 3
   })
 }
 
@@ -168,5 +205,17 @@ test "SIGTERM stops the tracker at once" {
     since = checkpoint()
     send_sigterm()
     expect since.exit_codes() == [0] and checkpoint().at - since.at < 1000
+  })
+}
+
+test "a bad option exits with 2" {
+  options = each("", "--listen nowhere", "--listen 127.0.0.1:8090 --interval {each(0, 3601)}")
+  scenarios.run(main, autostart: false, () => { expect run_command(options).exit_code == 2 })
+}
+
+test "a second tracker on the same port exits with 1, and the first carries on" {
+  with_server(() => {
+    expect run_command("--listen 127.0.0.1:8090").exit_code == 1
+    expect send("a", "releases") == "releases end\n"
   })
 }
