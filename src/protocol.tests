@@ -52,6 +52,7 @@ data Known { report: Report, host: Int, heard_at: Int, is_replaced: Bool = false
 
 type Model {
   seconds: Int = 0,
+  introduced: List<Int> = [],  // every partner so far, in order
   known: Map<Int, Known> = Map(),
   has_lacked: Set<Int> = Set(),
   has_completed: Set<Int> = Set(),
@@ -67,20 +68,35 @@ fn Model.progress(self) -> Text {
   "progress v1 {counts} completed={@has_completed.size} left={lefts.sum()}\n"
 }
 
-// Checks that `lines` is one of the lists that the rules allow.
-fn Model.check_list(self, report: Report, lines: [Str]) {
-  var near = List<Text>(), far = List<Text>()
-  for peer in @active() {
-    if peer.report.id == report.id or peer.report.left + report.left == 0 { continue }
-    line = "m{peer.report.id} 10.0.0.{peer.host}:7000"
-    if peer.report.rack == report.rack { near.push("{line} near") } else { far.push("{line} far") }
-  }
+// Lower comes first. Those that have never been introduced are tied.
+fn Model.rank(self, asker: Report, peer: Report) -> (Bool, Int) {
+  (peer.rack != asker.rack, @introduced.find_last_where(id => id == peer.id) else -1)
+}
 
-  expect lines.size == min(near.size + far.size, 8)
-  expect Set.of(lines.map(line => "{line}")).size == lines.size
-  near_count = min(near.size, if far.is_empty() { 8 } else { 7 })
-  for line in lines[..near_count] { expect near.has(line) }
-  for line in lines[near_count..] { expect far.has(line) }
+fn Known.line_for(self, asker: Report) -> Text {
+  "m{@report.id} 10.0.0.{@host}:7000 {if @report.rack == asker.rack { "near" } else { "far" }}"
+}
+
+// Checks that `lines` is one of the lists that the rules allow, and notes who was on it.
+fn Model.check_list(edit self, asker: Report, lines: [Str]) {
+  var waiting =
+    @active().filter(peer => peer.report.id != asker.id and peer.report.left + asker.left > 0)
+  expect lines.size == min(waiting.size, 8)
+  has_far_peer = waiting.any(peer => peer.report.rack != asker.rack)
+
+  for place, line in lines {
+    at = waiting.find_where(peer => peer.line_for(asker) == line) else panic("unexpected: {line}")
+    partner = waiting.remove(at).report
+    if has_far_peer and place == lines.size - 1 {
+      expect partner.rack != asker.rack
+    } else {
+      // The peer that was drawn for the last place is out of the running for the others.
+      rivals = waiting.filter(peer => not has_far_peer or lines.last() != peer.line_for(asker)[..])
+      expect rivals.all(rival => @rank(asker, partner) <= @rank(asker, rival.report))
+    }
+
+    @introduced.push(partner.id)
+  }
 }
 
 fn Model.check_report(edit self, edit server: Server, report: Report) {
