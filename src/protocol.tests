@@ -1,5 +1,6 @@
 // These tests only look at datagrams, so they cover everything between a request and its reply.
 import ./samples { start }
+import ./tracker { Limits, Seconds }
 
 type Server { tracker: Tracker = Tracker(30), tokens: Tokens, now: MonotonicTime = start }
 
@@ -39,37 +40,65 @@ test "the longest replies fit in the smallest IPv6 packet" {
   expect server.ask(:v4(1), "releases").size <= 1232
 }
 
-// The rest is a model of README.md's rules, which shares no code with the tracker.
+// The rest is a model of the rules in README.md and NOTES.md, which shares no code with the
+// tracker.
 
 type Id = Int where 0 <= it < 14
 type Few = Int where 0 <= it < 3
 
 // A report usually comes from the machine's own host, and sometimes from another's.
 data Report { id: Id, other_host: Id?, rack: Few, sequence: Few, left: Few }
-type Step = report(Report) | everyone_reports(left: Few) | pass_time(Few)
 
-data Known { report: Report, host: Int, heard_at: Int, is_replaced: Bool = false }
+type Pause = second | nearly_half_a_timeout | half_a_timeout | nearly_a_day | day
 
-type Model {
-  seconds: Int = 0,
-  introduced: List<Int> = [],  // every partner so far, in order
+type Step =
+  | report(release: Few, report: Report)
+  | everyone_reports(release: Few, first: Id, left: Few)
+  | pause(Pause)
+
+// A request that takes time leaves no tie for who has been silent longest, which a limit needs. One
+// that takes none can arrive at the very moment that a machine goes silent.
+table Room | releases: Size | machines: Size | request_time: Duration {
+  plenty   | 500            | 5000           | 0s
+  limited  | 2              | 12             | 1us
+  little   | 2              | 2              | 1us
+}
+
+data Known { report: Report, host: Int, silent_at: Duration }
+
+type ModelSwarm {
   known: Map<Int, Known> = Map(),
+  introduced: List<Int> = [],  // every partner so far, in order
   has_lacked: Set<Int> = Set(),
   has_completed: Set<Int> = Set(),
+  forgotten_completions: Int = 0,
 }
 
-fn Model.active(self) -> List<Known> {
-  @known.values().filter(each => not each.is_replaced and @seconds - each.heard_at < 90)
+type Model {
+  interval: Int,
+  room: Room,
+  now: Duration = 0s,
+  next_look: Duration = 0s,  // when it next looks for things to forget
+  swarms: Map<Int, ModelSwarm> = Map(),
 }
 
-fn Model.progress(self) -> Text {
-  lefts = @active().map(each => Int(each.report.left))
-  counts = "downloading={lefts.count(left => left > 0)} finished={lefts.count(left => left == 0)}"
-  "progress v1 {counts} completed={@has_completed.size} left={lefts.sum()}\n"
+fn ModelSwarm.active(self, now: Duration) -> List<Known> {
+  @known.values().filter(each => now < each.silent_at)
+}
+
+fn ModelSwarm.silent_at(self) -> Duration {
+  @known.values().map(each => each.silent_at).max() else 0s
+}
+
+fn ModelSwarm.forget(edit self, id: Int) {
+  @known.swap_remove(id)
+  @introduced.retain(each => each != id)
+  @has_lacked.swap_remove(id)
+  if @has_completed.swap_remove(id) { @forgotten_completions += 1 }
 }
 
 // Lower comes first. Those that have never been introduced are tied.
-fn Model.rank(self, asker: Report, peer: Report) -> (Bool, Int) {
+fn ModelSwarm.rank(self, asker: Report, peer: Report) -> (Bool, Int) {
   (peer.rack != asker.rack, @introduced.find_last_where(id => id == peer.id) else -1)
 }
 
@@ -78,9 +107,9 @@ fn Known.line_for(self, asker: Report) -> Text {
 }
 
 // Checks that `lines` is one of the lists that the rules allow, and notes who was on it.
-fn Model.check_list(edit self, asker: Report, lines: [Str]) {
+fn ModelSwarm.check_list(edit self, asker: Report, lines: [Str], now: Duration) {
   var waiting =
-    @active().filter(peer => peer.report.id != asker.id and peer.report.left + asker.left > 0)
+    @active(now).filter(peer => peer.report.id != asker.id and peer.report.left + asker.left > 0)
   expect lines.size == min(waiting.size, 8)
   has_far_peer = waiting.any(peer => peer.report.rack != asker.rack)
 
@@ -99,46 +128,111 @@ fn Model.check_list(edit self, asker: Report, lines: [Str]) {
   }
 }
 
-fn Model.check_report(edit self, edit server: Server, report: Report) {
+fn Model.forget_old(edit self) {
+  if @now < @next_look { return }
+  @next_look = @now + 1m
+  for _, edit each in @swarms {
+    for known in each.known.values() {
+      if @now >= known.silent_at + 24h { each.forget(known.report.id) }
+    }
+  }
+
+  @swarms.retain((_, each) => not each.known.is_empty())
+}
+
+// Returns false if there's no room for the machine, even in place of something that's silent.
+fn Model.make_room(edit self, release: Int, id: Int) -> Bool {
+  if not @swarms.has(release) and @swarms.size == @room.releases {
+    oldest = @swarms.keys().sorted_by(each => @swarms[each].silent_at())[0]
+    if not @swarms[oldest].active(@now).is_empty() { return false }
+    @swarms.swap_remove(oldest)
+  }
+
+  edit found = @swarms.get_or_insert(release, ModelSwarm {})
+  if found.known.has(id) or found.known.size < @room.machines { return true }
+  if found.active(@now).size == @room.machines { return false }
+  found.forget(found.known.values().sorted_by(each => each.silent_at)[0].report.id)
+  true
+}
+
+fn Model.ask(edit self, edit server: Server, host: Int, request: Str) -> Text {
+  @now += @room.request_time
+  @forget_old()
+  server.now = start + @now
+  server.ask(:v4(0x0a00_0000 + u32(host)), request)
+}
+
+fn Model.check_report(edit self, edit server: Server, release: Int, report: Report) {
   Report { id, other_host, rack, sequence, left } = report
   host = other_host else id
-  request = "announce v1 m{id} r{rack} 7000 {sequence} {left}"
-  reply = server.ask(:v4(0x0a00_0000 + u32(host)), request)
-  if @known.get(id) is some(earlier) and earlier.report.sequence > sequence {
-    expect reply == "stale v1 {sequence} {earlier.report.sequence}\n"
+  reply = @ask(edit server, host, "announce v{release} m{id} r{rack} 7000 {sequence} {left}")
+  if not @make_room(release, id) {
+    expect reply == "full v{release} {sequence}\n"
     return
   }
 
-  for _, edit each in @known {
-    if each.host == host { each.is_replaced = true }
+  edit found = @swarms[release]
+  if found.known.get(id) is some(earlier) and earlier.report.sequence > sequence {
+    expect reply == "stale v{release} {sequence} {earlier.report.sequence}\n"
+    return
   }
 
-  @known[id] = Known { report, host, heard_at: @seconds }
-  if left > 0 { @has_lacked.add(id) } else if @has_lacked.has(id) { @has_completed.add(id) }
+  for _, edit each in found.known {
+    if each.host == host and @now < each.silent_at { each.silent_at = @now }
+  }
+
+  found.known[id] = Known { report, host, silent_at: @now + 3s * @interval }
+  if left > 0 { found.has_lacked.add(id) }
+  if left == 0 and found.has_lacked.has(id) { found.has_completed.add(id) }
 
   lines = reply.lines()
-  expect lines[0] == "peers v1 {sequence} 30"
-  @check_list(report, lines[1..])
+  expect lines[0] == "peers v{release} {sequence} {@interval}"
+  found.check_list(report, lines[1..], @now)
 }
 
-test "every reply agrees with the model" (steps: List<Step>) {
-  var server = Server(), model = Model {}
-  for step in steps {
-    match step {
-      :report(report) => model.check_report(edit server, report)
-      :everyone_reports(left) => {
-        for id in 0..14 {
-          rack = if id < 10 { 0 } else { id % 3 }
-          model.check_report(edit server, Report { id, other_host: none, rack, sequence: 1, left })
-        }
-      }
-      :pass_time(choice) => {
-        seconds = [1, 44, 45][choice]
-        model.seconds += seconds
-        server.now += Duration.from_seconds(seconds)
-      }
-    }
+fn Model.progress(self, release: Int) -> Text {
+  found = @swarms.get(release) else ModelSwarm {}
+  lefts = found.active(@now).map(each => Int(each.report.left))
+  counts = "downloading={lefts.count(left => left > 0)} finished={lefts.count(left => left == 0)}"
+  completed = found.has_completed.size + found.forgotten_completions
+  "progress v{release} {counts} completed={completed} left={lefts.sum()}\n"
+}
 
-    expect server.ask(:v4(1), "progress v1") == model.progress()
+fn Model.check_progress(edit self, edit server: Server) {
+  for release in 0..3 {
+    reply = @ask(edit server, 0, "progress v{release}")
+    expect reply == @progress(release)
+  }
+
+  page = @ask(edit server, 0, "releases")
+  expect page == "releases end\n{@swarms.keys().sorted().map(each => @progress(each)).join("")}"
+}
+
+fn Model.check_step(edit self, edit server: Server, step: Step) {
+  match step {
+    :report(release, report) => @check_report(edit server, release, report)
+    :everyone_reports(release, first, left) => for i in 0..14 {
+      id = (first + i) % 14
+      rack = if id < 10 { 0 } else { id % 3 }
+      @check_report(edit server, release, Report { id, other_host: none, rack, sequence: 1, left })
+    }
+    :pause(pause) => @now += match pause {
+      :second => 1s
+      :nearly_half_a_timeout => 1500ms * @interval - 1s
+      :half_a_timeout => 1500ms * @interval
+      :nearly_a_day => 24h - 1s
+      :day => 24h
+    }
+  }
+
+  @check_progress(edit server)
+}
+
+test "every reply agrees with the model" (interval: Seconds, steps: List<Step>) {
+  for room in Room.all {
+    limits = Limits { max_releases: room.releases, max_machines_per_release: room.machines }
+    var server = Server { tracker: Tracker(interval, limits), tokens: Tokens(start) }
+    var model = Model { interval, room }
+    for step in steps { model.check_step(edit server, step) }
   }
 }
