@@ -5,6 +5,7 @@ SPEC.md leaves these open. Each has the answer that the tracker gives today.
 
 - **What is a useful partner?** Any other active machine in the swarm, unless both are finished. The tracker doesn't know which pieces a machine has.
 - **What is a completed download?** A machine that lacked some of a release and later lacks nothing. A machine that had it all from the start, such as the build server, is finished but hasn't completed a download.
+- **How even is "evenly"?** Machines in one rack get about the same number of introductions, but racks of different sizes don't, because nearness and the place for another rack come first. The only machine outside a large rack is on all of that rack's lists, so give a build server the name of a rack that it's near. A lone machine beside two large racks is on about 2 lists an interval, where the average is 8.
 - **Who may announce?** Anyone who can reach the port, under any name. The tracker is for a team's own network.
 - **Does a restart lose anything?** Nothing is saved. Swarms fill again as machines announce, and the counts of completed downloads start again at 0.
 
@@ -21,10 +22,12 @@ SPEC.md leaves these open. Each has the answer that the tracker gives today.
 - A machine is known by its name. If it announces from a new address, port or rack, it has moved.
 - If another name announces the same address and port for a release, the earlier machine stops being active at once.
 - A machine that announces over loopback is only offered to others that do, since that address would lead any other host back to itself. So a build server on the tracker's host should use the host's network address.
+- A new machine is first in line for a turn. Any place on a list sends a machine to the back, and its own announcements don't move it.
 - IPv4 and IPv6 machines are offered to each other.
 - An announcement with the same sequence as the latest is accepted, and may get a different list. A stale one doesn't keep its machine active.
 - A finished machine may announce that it lacks something again. It gets partners as usual, but its second download isn't counted.
 - A machine is forgotten a day after it stops being active, or sooner if a full swarm needs its place, and the longest silent goes first. Its download stays in the count, and if it comes back, it's a new machine.
 - A release and its count are forgotten a day after its last machine stops being active, or sooner if a full tracker needs its place. An unknown release's progress is all zeros.
+- The tracker looks for things to forget at most once a minute, so that day can be a minute longer.
 - A request without a valid token gets no reply if it's shorter than the `token` reply would be. Every real command is long enough.
 - The exit code is 0 after SIGTERM, 2 for a bad option, and 1 if the socket can't be opened or fails.

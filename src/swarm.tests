@@ -2,42 +2,95 @@ import random
 import ./samples { machine, start }
 
 // Machines are numbered rack by rack.
-fn fleet(rack_count: Int, rack_size: Int) -> List<Announcement> {
-  List.filled_by(rack_count * rack_size, i => machine(i, "r{i / rack_size}"))
+fn fleet(rack_sizes: [Int]) -> List<Announcement> {
+  var machines = List<Announcement>()
+  for rack, size in rack_sizes {
+    for _ in 0..size { machines.push(machine(machines.size, "r{rack}")) }
+  }
+
+  machines
 }
 
-// Has every machine announce in order, once to join and then `round_count` more times. Returns the
-// introductions of those later rounds.
-fn introductions(machines: [Announcement], round_count: Int) -> List<(Announcement, Partner)> {
+// Who announces in a round. At random, some machines do so several times, and others not at all.
+type Order = in_step | shuffled | at_random
+
+// Has every machine join, and then runs `round_count` rounds. Returns the rounds' introductions.
+fn introductions(
+  machines: [Announcement],
+  round_count: Int,
+  order: Order,
+) -> List<(Announcement, Partner)> {
   var swarm = Swarm(90s, max_machines: 100)
   var rng = random.new(1)
   var made = List<(Announcement, Partner)>()
-  for round in 0..=round_count {
-    for asker in machines {
+  for asker in machines { _ = swarm.announce(asker, start, luck: rng.below(1 << 48)) }
+  for _ in 0..round_count {
+    var askers = copy machines
+    match order {
+      :in_step => {}
+      :shuffled => rng.shuffle(edit askers)
+      :at_random => for edit asker in askers { asker = machines[rng.below(machines.size)] }
+    }
+
+    for asker in askers {
       list = swarm.announce(asker, start, luck: rng.below(1 << 48))
-      if round > 0 { made.append(list.map(partner => (asker, partner))) }
+      made.append(list.map(partner => (asker, partner)))
     }
   }
 
   made
 }
 
-test "every machine is on about as many lists as any other" {
-  (rack_count, rack_size) = each((1, 9), (1, 10), (1, 17), (1, 40), (3, 10), (20, 2), (30, 1))
-  machines = fleet(rack_count, rack_size)
-  round_count = 50
-  var counts = Map<Name, Int>()
-  for (_, partner) in introductions(machines, round_count) { counts.increment(partner.name) }
+const rounds = 50
+const fair_share = rounds * 8
 
-  fair_share = round_count * partners.max_partners
-  expect counts.size == machines.size
-  for _, count in counts { expect (count - fair_share).abs() <= fair_share / 10 }
+// Returns how many lists each machine was on, rack by rack.
+fn loads(rack_sizes: [Int], order: Order) -> List<List<Int>> {
+  machines = fleet(rack_sizes)
+  var counts = Map<Name, Int>()
+  for (_, partner) in introductions(machines, rounds, order) { counts.increment(partner.name) }
+  machines
+    .chunks_by(each => each.rack[..])
+    .map(rack => rack.map(each => counts.get(each.name) else 0))
+}
+
+// The draws for the last place make any count vary a little.
+fn are_near(counts: [Int], target: Int) -> Bool {
+  counts.all(count => (count - target).abs() <= max(target, fair_share) / 10)
+}
+
+test "in racks of one size, every machine is on about as many lists as any other" {
+  (rack_count, rack_size) = each((1, 9), (1, 10), (1, 17), (1, 40), (3, 10), (20, 2), (30, 1))
+  for counts in loads(List.filled(rack_count, rack_size), each(Order.all)) {
+    expect are_near(counts, fair_share)
+  }
+}
+
+test "in racks of different sizes, rack mates share the load, and nobody is swamped or left out" {
+  shapes: List<List<Int>> = [
+    [30, 12, 5],
+    [20, 9, 3, 1],
+    [7, 5, 3, 2, 1, 1],
+    [40, 3, 3, 3, 3],
+    [15, 15, 1],
+    [12, 4],
+  ]
+  for counts in loads(shapes[each(0..shapes.size)], each(Order.all)) {
+    expect are_near(counts, counts.sum() / counts.size)
+    expect counts.all(count => rounds <= count <= fair_share * 3 / 2)
+  }
+}
+
+test "the only two machines outside a large rack share its last places" {
+  // Each is on half of that rack's 40 lists, and on the other's.
+  expect are_near(loads([40, 2], each(Order.in_step, :shuffled))[1], rounds * 21)
 }
 
 test "racks that announce in step all meet one another" {
-  machines = fleet(rack_count: 6, rack_size: 16)
+  machines = fleet([16; 6])
   racks = Map.of(machines, each => (each.name, each.rack))
-  links = introductions(machines, 3).map(((asker, partner)) => (asker.rack, racks[partner.name]))
+  links = introductions(machines, 3, :in_step)
+    .map(((asker, partner)) => (asker.rack, racks[partner.name]))
   expect Set.of(links).size == 6 * 6
 }
 
