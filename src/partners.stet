@@ -1,5 +1,6 @@
 // Chooses who goes on a machine's list.
 import ./machine { Announcement, Machine }
+import ./rules { has_priority, is_far, may_meet }
 
 pub const max_partners = 8
 
@@ -11,27 +12,6 @@ fn can_reach(asker: Announcement, peer: Announcement) -> Bool {
 fn is_useful(asker: Announcement, peer: Announcement) -> Bool {
   is_itself = peer.name == asker.name or peer.endpoint == asker.endpoint
   not is_itself and not (asker.is_finished() and peer.is_finished()) and can_reach(asker, peer)
-}
-
-// What "useful" means in the claims. It repeats the code on purpose, so that one slip can't change
-// both.
-pub spec fn may_meet(asker: Announcement, peer: Machine, now: MonotonicTime) -> Bool {
-  now < peer.active_until
-    and peer.latest.name != asker.name
-    and peer.latest.endpoint != asker.endpoint
-    and (asker.left > 0 or peer.latest.left > 0)
-    and (asker.endpoint.address.scope() is :loopback
-      or peer.latest.endpoint.address.scope() is not :loopback)
-}
-
-pub spec fn is_far(asker: Announcement, peer: Machine) -> Bool { peer.latest.rack != asker.rack }
-
-spec fn has_priority(asker: Announcement, peer: Machine, rival: Machine) -> Bool {
-  if is_far(asker, peer) == is_far(asker, rival) {
-    peer.last_turn < rival.last_turn
-  } else {
-    is_far(asker, rival)
-  }
 }
 
 spec fn is_in_turn_order(machines: [Machine], queue: [Size]) -> Bool {

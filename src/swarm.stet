@@ -1,7 +1,8 @@
 // The machines that want one release.
 import addr { Endpoint }
 import ./machine { Announcement, Download, Machine, Name }
-import ./partners { is_far, may_meet }
+import ./partners
+import ./rules { has_download, may_meet }
 
 pub data Partner { name: Name, endpoint: Endpoint, is_near: Bool }
 
@@ -31,31 +32,9 @@ pub type Swarm {
     if each.download is :under_way { each.latest.left > 0 }
   }
 
-spec fn Swarm.has_download(self, name: Name, download: Download) -> Bool {
-  any each in @machines { each.latest.name == name and each.download == download }
-}
-
 spec fn Swarm.must_refuse(self, announcement: Announcement, now: MonotonicTime) -> Bool {
-  is_stale = any each in @machines {
-    each.latest.name == announcement.name and each.latest.sequence > announcement.sequence
-  }
-
-  is_full = @machines.size == @max_machines and every each in @machines {
-    each.latest.name != announcement.name and now < each.active_until
-  }
-
-  is_stale or is_full
-}
-
-spec fn Swarm.newly_completed(self, announcement: Announcement, now: MonotonicTime) -> Int {
-  is_completion = announcement.left == 0 and @has_download(announcement.name, :under_way)
-  if is_completion and not @must_refuse(announcement, now) { 1 } else { 0 }
-}
-
-spec fn describes(partner: Partner, peer: Machine, asker: Announcement) -> Bool {
-  partner.name == peer.latest.name
-    and partner.endpoint == peer.latest.endpoint
-    and partner.is_near != is_far(asker, peer)
+  rules.is_stale(announcement, @machines)
+    or rules.has_no_room(@machines, @max_machines, announcement.name, now)
 }
 
 pub fn Swarm.new(timeout: Duration, max_machines: Size) -> Swarm { Swarm { timeout, max_machines } }
@@ -87,10 +66,13 @@ fn Swarm.make_room(edit self, now: MonotonicTime) {
 fn Swarm.record(edit self, announcement: Announcement, now: MonotonicTime) {
   claim fails == (old self).must_refuse(announcement, now)
   claim if fails { identical(self, old self) }
-  claim @completed == old @completed + (old self).newly_completed(announcement, now)
+  claim if succeeds {
+    @completed == old @completed + rules.completions(announcement, old @machines)
+  }
 
-  claim if @completed > old @completed or (old self).has_download(announcement.name, :completed) {
-    @has_download(announcement.name, :completed)
+  claim if @completed > old @completed
+      or has_download(old @machines, announcement.name, :completed) {
+    has_download(@machines, announcement.name, :completed)
   }
 
   // The announcement takes effect, and its machine is the only active one at that endpoint.
@@ -170,33 +152,30 @@ pub fn Swarm.announce(
   now: MonotonicTime,
   luck: Size,
 ) -> List<Partner> {
-  // Every partner is another machine, still active, and the two aren't both finished.
   claim if succeeds {
-    every partner in result {
-      any peer in old @machines {
-        describes(partner, peer, announcement) and may_meet(announcement, peer, now)
-      }
-    }
+    rules.is_all_useful(result, old @machines, announcement, now)
   }
 
   claim if succeeds {
-    every peer in old @machines {
-      if may_meet(announcement, peer, now) and is_far(announcement, peer) {
-        any partner in result { not partner.is_near }
-      }
-    }
+    rules.reaches_another_rack(result, old @machines, announcement, now)
   }
 
   claim fails == (old self).must_refuse(announcement, now)
-  claim @completed == old @completed + (old self).newly_completed(announcement, now)
+  claim if fails { identical(self, old self) }
+  claim if succeeds {
+    @completed == old @completed + rules.completions(announcement, old @machines)
+  }
 
   // A repeat counts for nothing, and nor does anything from a machine that's been counted.
   claim if (old @machines).any(each => each.latest == announcement) { @completed == old @completed }
-  claim if (old self).has_download(announcement.name, :completed) { @completed == old @completed }
+  claim if has_download(old @machines, announcement.name, :completed) {
+    @completed == old @completed
+  }
 
   // Nothing that a machine announces makes the swarm forget that it's been counted.
-  claim if @completed > old @completed or (old self).has_download(announcement.name, :completed) {
-    @has_download(announcement.name, :completed)
+  claim if @completed > old @completed
+      or has_download(old @machines, announcement.name, :completed) {
+    has_download(@machines, announcement.name, :completed)
   }
 
   // Later lists go by this announcement.

@@ -1,0 +1,82 @@
+// The words that the claims use. `machines` is always what a swarm remembers.
+//
+// Some of this repeats the code, or its numbers, on purpose, so that one slip can't change both.
+import ./machine { Announcement, Download, Machine, Name }
+import ./swarm { Partner }
+
+// What "useful" means.
+pub spec fn may_meet(asker: Announcement, peer: Machine, now: MonotonicTime) -> Bool {
+  now < peer.active_until
+    and peer.latest.name != asker.name
+    and peer.latest.endpoint != asker.endpoint
+    and (asker.left > 0 or peer.latest.left > 0)
+    and (asker.endpoint.address.scope() is :loopback
+      or peer.latest.endpoint.address.scope() is not :loopback)
+}
+
+pub spec fn is_far(asker: Announcement, peer: Machine) -> Bool { peer.latest.rack != asker.rack }
+
+pub spec fn has_priority(asker: Announcement, peer: Machine, rival: Machine) -> Bool {
+  if is_far(asker, peer) == is_far(asker, rival) {
+    peer.last_turn < rival.last_turn
+  } else {
+    is_far(asker, rival)
+  }
+}
+
+pub spec fn describes(partner: Partner, peer: Machine, asker: Announcement) -> Bool {
+  partner.name == peer.latest.name
+    and partner.endpoint == peer.latest.endpoint
+    and partner.is_near != is_far(asker, peer)
+}
+
+// Every partner is another machine, still active, and the two aren't both finished.
+pub spec fn is_all_useful(
+  list: [Partner],
+  machines: [Machine],
+  asker: Announcement,
+  now: MonotonicTime,
+) -> Bool {
+  every partner in list {
+    any peer in machines {
+      describes(partner, peer, asker) and may_meet(asker, peer, now)
+    }
+  }
+}
+
+pub spec fn reaches_another_rack(
+  list: [Partner],
+  machines: [Machine],
+  asker: Announcement,
+  now: MonotonicTime,
+) -> Bool {
+  every peer in machines {
+    if may_meet(asker, peer, now) and is_far(asker, peer) {
+      any partner in list { not partner.is_near }
+    }
+  }
+}
+
+pub spec fn has_download(machines: [Machine], name: Name, download: Download) -> Bool {
+  any each in machines { each.latest.name == name and each.download == download }
+}
+
+pub spec fn is_stale(announcement: Announcement, machines: [Machine]) -> Bool {
+  any each in machines {
+    each.latest.name == announcement.name and each.latest.sequence > announcement.sequence
+  }
+}
+
+pub spec fn has_no_room(machines: [Machine], limit: Int, name: Name, now: MonotonicTime) -> Bool {
+  machines.size == limit
+    and every each in machines { each.latest.name != name and now < each.active_until }
+}
+
+// How many downloads the announcement completes, if it's accepted.
+pub spec fn completions(announcement: Announcement, machines: [Machine]) -> Int {
+  if announcement.left == 0 and has_download(machines, announcement.name, :under_way) {
+    1
+  } else {
+    0
+  }
+}
