@@ -22,6 +22,10 @@ spec fn is_in_turn_order(machines: [Machine], queue: [Size]) -> Bool {
   }
 }
 
+spec fn is_drawn(machines: [Machine], asker: Announcement, chosen: [Size], place: Int) -> Bool {
+  place == chosen.size - 1 and is_far(asker, machines[chosen[place]])
+}
+
 // Returns the positions of the useful peers in the asker's rack, and of those outside it. Each list
 // begins with the peer that has waited longest.
 fn queues(
@@ -78,10 +82,21 @@ pub fn choose(
     result.size > 0 and is_far(asker, machines[result[result.size - 1]])
   }
 
-  // Apart from the last place, nobody is passed over for a peer that's farther or had a later turn.
+  // Apart from a last place that's drawn, nobody is passed over for a peer that's farther or had a
+  // later turn, or comes after one.
   claim every at, peer in machines {
     if may_meet(asker, peer, now) and not result.has(at) {
-      every place in 0..result.size - 1 { not has_priority(asker, peer, machines[result[place]]) }
+      every place in 0..result.size {
+        is_drawn(machines, asker, result, place)
+          or not has_priority(asker, peer, machines[result[place]])
+      }
+    }
+  }
+
+  claim every later in 0..result.size {
+    every earlier in 0..later {
+      is_drawn(machines, asker, result, later)
+        or not has_priority(asker, machines[result[later]], machines[result[earlier]])
     }
   }
 

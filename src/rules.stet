@@ -14,6 +14,10 @@ pub spec fn may_meet(asker: Announcement, peer: Machine, now: MonotonicTime) -> 
       or peer.latest.endpoint.address.scope() is not :loopback)
 }
 
+pub spec fn useful_count(machines: [Machine], asker: Announcement, now: MonotonicTime) -> Int {
+  machines.count(peer => may_meet(asker, peer, now))
+}
+
 pub spec fn is_far(asker: Announcement, peer: Machine) -> Bool { peer.latest.rack != asker.rack }
 
 pub spec fn has_priority(asker: Announcement, peer: Machine, rival: Machine) -> Bool {
@@ -52,7 +56,46 @@ pub spec fn reaches_another_rack(
 ) -> Bool {
   every peer in machines {
     if may_meet(asker, peer, now) and is_far(asker, peer) {
-      any partner in list { not partner.is_near }
+      list.size > 0 and not list[list.size - 1].is_near
+    }
+  }
+}
+
+// There are 8 different partners, or all that there are.
+pub spec fn is_full_list(
+  list: [Partner],
+  machines: [Machine],
+  asker: Announcement,
+  now: MonotonicTime,
+) -> Bool {
+  list.size == min(8, useful_count(machines, asker, now))
+    and list.all_distinct(partner => partner.name)
+}
+
+// The last place is drawn by lot, if it goes to another rack. The rest are given in turn.
+pub spec fn places_in_turn(list: [Partner]) -> Int {
+  if list.size > 0 and not list[list.size - 1].is_near { list.size - 1 } else { list.size }
+}
+
+// Whoever has priority over a partner is ahead of it on the list, or else was drawn by lot.
+pub spec fn is_in_turn(
+  list: [Partner],
+  machines: [Machine],
+  asker: Announcement,
+  now: MonotonicTime,
+) -> Bool {
+  every place in 0..places_in_turn(list) {
+    every listed in machines {
+      every peer in machines {
+        if listed.latest.name == list[place].name
+            and may_meet(asker, peer, now)
+            and has_priority(asker, peer, listed) {
+          any other in 0..list.size {
+            list[other].name == peer.latest.name
+              and (other < place or other >= places_in_turn(list))
+          }
+        }
+      }
     }
   }
 }

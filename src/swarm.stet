@@ -57,6 +57,10 @@ fn Swarm.make_room(edit self, now: MonotonicTime) {
     if now < each.active_until { @machines.has(each) }
   }
 
+  claim every asker: Announcement {
+    rules.useful_count(@machines, asker, now) == rules.useful_count(old @machines, asker, now)
+  }
+
   if @machines.size < @max_machines { return }
   oldest = @machines.find_min_by(each => each.active_until) else fail Refusal.full
   if @machines[oldest].is_active(now) { fail Refusal.full }
@@ -99,9 +103,17 @@ fn Swarm.record(edit self, announcement: Announcement, now: MonotonicTime) {
     }
   }
 
+  // The useful peers are the same as before.
   claim every each in old @machines {
     if may_meet(announcement, each, now) { @machines.has(each) }
   }
+
+  claim every each in @machines {
+    if may_meet(announcement, each, now) { (old @machines).has(each) }
+  }
+
+  claim rules.useful_count(@machines, announcement, now)
+    == rules.useful_count(old @machines, announcement, now)
 
   known = @machines.find_where(machine => machine.latest.name == announcement.name)
   if known is some(at) and announcement.sequence < @machines[at].latest.sequence {
@@ -112,6 +124,9 @@ fn Swarm.record(edit self, announcement: Announcement, now: MonotonicTime) {
 
   // Only one program can listen at an endpoint, so any machine that was there before has gone.
   for edit machine in @machines {
+    invariant rules.useful_count(@machines, announcement, now)
+      == rules.useful_count(old @machines, announcement, now)
+
     if machine.latest.endpoint == announcement.endpoint {
       machine.active_until = min(machine.active_until, now)
     }
@@ -160,6 +175,8 @@ pub fn Swarm.announce(
     rules.reaches_another_rack(result, old @machines, announcement, now)
   }
 
+  claim if succeeds { rules.is_full_list(result, old @machines, announcement, now) }
+  claim if succeeds { rules.is_in_turn(result, old @machines, announcement, now) }
   claim fails == (old self).must_refuse(announcement, now)
   claim if fails { identical(self, old self) }
   claim if succeeds {
