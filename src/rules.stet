@@ -100,6 +100,32 @@ pub spec fn is_in_turn(
   }
 }
 
+pub spec fn is_listed(list: [Partner], each: Machine) -> Bool {
+  any partner in list { partner.name == each.latest.name }
+}
+
+// A machine that's new to a swarm has never had a turn.
+pub spec fn has_kept_turn(each: Machine, before: [Machine]) -> Bool {
+  if before.any(earlier => earlier.latest.name == each.latest.name) {
+    any earlier in before {
+      earlier.latest.name == each.latest.name and earlier.last_turn == each.last_turn
+    }
+  } else {
+    each.last_turn == 0
+  }
+}
+
+// Those on the list go behind all the others, and nobody else moves, not even the asker.
+pub spec fn has_taken_turns(list: [Partner], before: [Machine], after: [Machine]) -> Bool {
+  every each in after {
+    if is_listed(list, each) {
+      every other in after { is_listed(list, other) or other.last_turn < each.last_turn }
+    } else {
+      has_kept_turn(each, before)
+    }
+  }
+}
+
 pub spec fn has_download(machines: [Machine], name: Name, download: Download) -> Bool {
   any each in machines { each.latest.name == name and each.download == download }
 }

@@ -27,6 +27,8 @@ pub type Swarm {
 }
   claim @machines.all_distinct(each => each.latest.name)
   claim @machines.size <= @max_machines
+  claim @turn_count >= 0
+  claim every each in @machines { each.last_turn <= @turn_count }
   claim every each in @machines { each.active_until <= @active_until }
   claim every each in @machines {
     if each.download is :under_way { each.latest.left > 0 }
@@ -103,6 +105,8 @@ fn Swarm.record(edit self, announcement: Announcement, now: MonotonicTime) {
     }
   }
 
+  claim every each in @machines { rules.has_kept_turn(each, old @machines) }
+
   // The useful peers are the same as before.
   claim every each in old @machines {
     if may_meet(announcement, each, now) { @machines.has(each) }
@@ -153,6 +157,10 @@ fn Swarm.give_turns(edit self, chosen: [Size]) {
     @machines[at] == Machine { ..each, last_turn: @machines[at].last_turn }
   }
 
+  claim every at, each in @machines {
+    if chosen.has(at) { each.last_turn > old @turn_count } else { each == (old @machines)[at] }
+  }
+
   for at in chosen {
     @turn_count += 1
     @machines[at].last_turn = @turn_count
@@ -177,6 +185,7 @@ pub fn Swarm.announce(
 
   claim if succeeds { rules.is_full_list(result, old @machines, announcement, now) }
   claim if succeeds { rules.is_in_turn(result, old @machines, announcement, now) }
+  claim if succeeds { rules.has_taken_turns(result, old @machines, @machines) }
   claim fails == (old self).must_refuse(announcement, now)
   claim if fails { identical(self, old self) }
   claim if succeeds {
@@ -202,11 +211,24 @@ pub fn Swarm.announce(
 
   @record(announcement, now)
   chosen = partners.choose(@machines, announcement, now, luck)
-  @give_turns(chosen)
-  chosen.map(at => {
+  list = chosen.map(at => {
     peer = @machines[at].latest
     Partner { name: peer.name, endpoint: peer.endpoint, is_near: peer.rack == announcement.rack }
   })
+
+  prove every at, each in @machines { rules.is_listed(list, each) == chosen.has(at) }
+  prove every place, at in chosen {
+    every each in old @machines {
+      if each.latest.name == list[place].name { each == @machines[at] }
+    }
+  }
+
+  prove rules.is_in_turn(list, @machines, announcement, now)
+  prove rules.is_in_turn(list, old @machines, announcement, now)
+
+  @give_turns(chosen)
+  prove every at, each in @machines { rules.is_listed(list, each) == chosen.has(at) }
+  list
 }
 
 pub fn Swarm.progress(self, now: MonotonicTime) -> Progress {
