@@ -141,11 +141,62 @@ pub spec fn has_no_room(machines: [Machine], limit: Int, name: Name, now: Monoto
     and every each in machines { each.latest.name != name and now < each.active_until }
 }
 
-// How many downloads the announcement completes, if it's accepted.
-pub spec fn completions(announcement: Announcement, machines: [Machine]) -> Int {
-  if announcement.left == 0 and has_download(machines, announcement.name, :under_way) {
-    1
+// Later lists go by this announcement, until `timeout` has passed.
+pub spec fn has_recorded(
+  announcement: Announcement,
+  before: [Machine],
+  after: [Machine],
+  now: MonotonicTime,
+  timeout: Duration,
+) -> Bool {
+  has_taken_effect = any each in after {
+    each.latest == announcement and each.active_until == now + timeout
+  }
+
+  has_endpoint_to_itself = every each in after {
+    each.latest == announcement
+      or each.latest.endpoint != announcement.endpoint
+      or each.active_until <= now
+  }
+
+  // No other machine appears, changes or stays active for longer.
+  adds_nothing_else = every each in after {
+    each.latest.name == announcement.name or any earlier in before {
+      each.latest == earlier.latest
+        and each.download == earlier.download
+        and each.active_until <= earlier.active_until
+    }
+  }
+
+  keeps_active_machines = every earlier in before {
+    if now < earlier.active_until
+        and earlier.latest.name != announcement.name
+        and earlier.latest.endpoint != announcement.endpoint {
+      any each in after {
+        each.latest == earlier.latest and each.active_until == earlier.active_until
+      }
+    }
+  }
+
+  has_taken_effect and has_endpoint_to_itself and adds_nothing_else and keeps_active_machines
+}
+
+// The count rises by `added` when a machine that lacked something first lacks nothing, and the
+// swarm remembers which machines are still to be counted, and which have been.
+pub spec fn has_counted(
+  announcement: Announcement,
+  before: [Machine],
+  after: [Machine],
+  added: Int,
+) -> Bool {
+  name = announcement.name
+  if has_download(before, name, :completed) {
+    added == 0 and has_download(after, name, :completed)
+  } else if announcement.left > 0 {
+    added == 0 and has_download(after, name, :under_way)
+  } else if has_download(before, name, :under_way) {
+    added == 1 and has_download(after, name, :completed)
   } else {
-    0
+    added == 0 and has_download(after, name, :not_needed)
   }
 }

@@ -73,36 +73,11 @@ fn Swarm.record(edit self, announcement: Announcement, now: MonotonicTime) {
   claim fails == (old self).must_refuse(announcement, now)
   claim if fails { identical(self, old self) }
   claim if succeeds {
-    @completed == old @completed + rules.completions(announcement, old @machines)
-  }
-
-  claim if @completed > old @completed
-      or has_download(old @machines, announcement.name, :completed) {
-    has_download(@machines, announcement.name, :completed)
-  }
-
-  // The announcement takes effect, and its machine is the only active one at that endpoint.
-  claim if succeeds {
-    any each in @machines {
-      each.latest == announcement and each.active_until == now + @timeout
-    }
+    rules.has_recorded(announcement, old @machines, @machines, now, @timeout)
   }
 
   claim if succeeds {
-    every each in @machines {
-      each.latest == announcement
-        or each.latest.endpoint != announcement.endpoint
-        or each.active_until <= now
-    }
-  }
-
-  // Other machines are left alone, except that they may stop being active.
-  claim every each in @machines {
-    each.latest.name == announcement.name or any earlier in old @machines {
-      each.latest == earlier.latest
-        and each.download == earlier.download
-        and each.active_until <= earlier.active_until
-    }
+    rules.has_counted(announcement, old @machines, @machines, @completed - old @completed)
   }
 
   claim every each in @machines { rules.has_kept_turn(each, old @machines) }
@@ -189,24 +164,17 @@ pub fn Swarm.announce(
   claim fails == (old self).must_refuse(announcement, now)
   claim if fails { identical(self, old self) }
   claim if succeeds {
-    @completed == old @completed + rules.completions(announcement, old @machines)
+    rules.has_recorded(announcement, old @machines, @machines, now, @timeout)
+  }
+
+  claim if succeeds {
+    rules.has_counted(announcement, old @machines, @machines, @completed - old @completed)
   }
 
   // A repeat counts for nothing, and nor does anything from a machine that's been counted.
   claim if (old @machines).any(each => each.latest == announcement) { @completed == old @completed }
   claim if has_download(old @machines, announcement.name, :completed) {
     @completed == old @completed
-  }
-
-  // Nothing that a machine announces makes the swarm forget that it's been counted.
-  claim if @completed > old @completed
-      or has_download(old @machines, announcement.name, :completed) {
-    has_download(@machines, announcement.name, :completed)
-  }
-
-  // Later lists go by this announcement.
-  claim if succeeds {
-    any each in @machines { each.latest == announcement }
   }
 
   @record(announcement, now)
