@@ -18,11 +18,11 @@ pub type Refusal = stale(latest_sequence: Int) | full
 // A silent machine stays in `machines` for a while, so that its download is counted exactly once if
 // it comes back.
 pub type Swarm {
-  timeout: Duration,  // how long an announcement keeps a machine active
-  max_machines: Size,
-  machines: List<Machine> = [],
+  pub readonly timeout: Duration,  // how long an announcement keeps a machine active
+  pub readonly max_machines: Size,
+  pub readonly machines: List<Machine> = [],
   turn_count: Int = 0,  // how many introductions it has made
-  completed: Int = 0,  // downloads, including those of machines that it has forgotten
+  pub readonly completed: Int = 0,  // downloads, including those of machines that it has forgotten
   pub readonly active_until: MonotonicTime = MonotonicTime.distant_past(),  // when all are silent
 }
   claim @machines.all_distinct(each => each.latest.name)

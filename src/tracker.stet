@@ -1,5 +1,6 @@
 // All that the tracker remembers: a swarm for every release.
-import ./machine { Announcement, Name }
+import ./machine { Announcement, Machine, Name }
+import ./rules
 import ./swarm { Partner, Progress, Refusal, Swarm }
 
 const timeout_in_intervals = 3  // One lost datagram mustn't make a machine count as silent.
@@ -8,13 +9,37 @@ const sweep_interval = 1m
 
 pub type Seconds = Int where 1 <= it <= 3600
 
-pub data Limits { max_releases: Size = 500, max_machines_per_release: Size = 5000 }
+pub type Limit = Size where it >= 1
+pub data Limits { max_releases: Limit = 500, max_machines_per_release: Limit = 5000 }
 
 pub type Tracker {
   pub readonly interval: Seconds,  // how often machines are asked to announce
   limits: Limits,
   swarms: Map<Name, Swarm> = Map(),
   next_sweep: MonotonicTime = MonotonicTime.distant_past(),
+}
+  claim @swarms.size <= @limits.max_releases
+  claim every _, each in @swarms {
+    each.timeout == Duration.from_seconds(3 * @interval)
+      and each.max_machines == @limits.max_machines_per_release
+  }
+  claim every method { @interval == old @interval and @limits == old @limits }
+
+spec fn Tracker.machines(self, release: Name) -> [Machine] {
+  if @swarms.get(release) is some(found) { found.machines } else { [] }
+}
+
+spec fn Tracker.completed(self, release: Name) -> Int {
+  if @swarms.get(release) is some(found) { found.completed } else { 0 }
+}
+
+spec fn Tracker.is_full(self, now: MonotonicTime) -> Bool {
+  @swarms.size == @limits.max_releases and every _, each in @swarms { now < each.active_until }
+}
+
+// Whether the swarm is just as it was, or else was dropped when all its machines were silent.
+spec fn Tracker.has_spared(self, release: Name, earlier: Swarm, now: MonotonicTime) -> Bool {
+  if @swarms.get(release) is some(found) { found == earlier } else { earlier.active_until <= now }
 }
 
 pub fn Tracker.new(interval: Seconds, limits: Limits = Limits {}) -> Tracker {
@@ -32,6 +57,11 @@ pub fn Tracker.sweep(edit self, now: MonotonicTime) {
 
 // If the tracker is full, drops the swarm that's been empty longest.
 fn Tracker.make_room(edit self, now: MonotonicTime) {
+  claim fails == (old self).is_full(now)
+  claim if fails { identical(self, old self) } else { @swarms.size < @limits.max_releases }
+  claim every release, earlier in old @swarms { @has_spared(release, earlier, now) }
+  claim every release, _ in @swarms { (old @swarms).has(release) }
+
   if @swarms.size < @limits.max_releases { return }
   ages = @swarms.map((release, each) => (each.active_until, release))
   (active_until, oldest) = ages.min() else fail Refusal.full
@@ -46,6 +76,52 @@ pub fn Tracker.announce(
   now: MonotonicTime,
   luck: Size,
 ) -> List<Partner> {
+  spec before = (old self).machines(release)
+
+  // The list comes from this release's swarm, and keeps every rule.
+  claim if succeeds { rules.is_all_useful(result, before, announcement, now) }
+  claim if succeeds {
+    rules.reaches_another_rack(result, before, announcement, now)
+  }
+
+  claim if succeeds { rules.is_full_list(result, before, announcement, now) }
+  claim if succeeds { rules.is_in_turn(result, before, announcement, now) }
+  claim if succeeds { rules.has_taken_turns(result, before, @machines(release)) }
+
+  // The machine is active for three intervals, and a download is counted once.
+  claim if succeeds {
+    rules.has_recorded(
+      announcement,
+      before,
+      @machines(release),
+      now,
+      Duration.from_seconds(3 * @interval),
+    )
+  }
+
+  claim if succeeds {
+    rules.has_counted(
+      announcement,
+      before,
+      @machines(release),
+      @completed(release) - (old self).completed(release),
+    )
+  }
+
+  claim if before.any(each => each.latest == announcement) {
+    @completed(release) == (old self).completed(release)
+  }
+
+  // Other releases are left alone, except that a silent one may give up its place.
+  claim every other, earlier in old @swarms { other == release or @has_spared(other, earlier, now) }
+  claim every other, _ in @swarms { other == release or (old @swarms).has(other) }
+
+  claim fails
+    == (rules.is_stale(announcement, before)
+      or rules.has_no_room(before, @limits.max_machines_per_release, announcement.name, now)
+      or (not (old @swarms).has(release) and (old self).is_full(now)))
+  claim if fails { self == old self }
+
   timeout = Duration.from_seconds(@interval * timeout_in_intervals)
   if not @swarms.has(release) { @make_room(now) }
   edit found = @swarms.get_or_insert(release, Swarm(timeout, @limits.max_machines_per_release))
