@@ -2,7 +2,7 @@
 //
 // Some of this repeats the code, or its numbers, on purpose, so that one slip can't change both.
 import ./machine { Announcement, Download, Machine, Name }
-import ./swarm { Partner }
+import ./swarm { Partner, Progress }
 
 // What "useful" means.
 pub spec fn may_meet(asker: Announcement, peer: Machine, now: MonotonicTime) -> Bool {
@@ -199,4 +199,11 @@ pub spec fn has_counted(
   } else {
     added == 0 and has_download(after, name, :not_needed)
   }
+}
+
+pub spec fn is_summary(progress: Progress, machines: [Machine], now: MonotonicTime) -> Bool {
+  active = machines.filter(each => now < each.active_until)
+  progress.downloading == active.count(each => each.latest.left > 0)
+    and progress.finished == active.count(each => each.latest.left == 0)
+    and progress.bytes_left == active.sum(each => each.latest.left)
 }

@@ -44,6 +44,7 @@ pub fn Swarm.new(timeout: Duration, max_machines: Size) -> Swarm { Swarm { timeo
 // Drops the machines that were already silent at `cutoff`. Their downloads still count.
 pub fn Swarm.forget_silent(edit self, cutoff: MonotonicTime) {
   claim @machines == (old @machines).filter(each => cutoff < each.active_until)
+  claim @completed == old @completed
 
   @machines.retain(each => each.is_active(cutoff))
 }

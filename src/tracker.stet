@@ -48,6 +48,18 @@ pub fn Tracker.new(interval: Seconds, limits: Limits = Limits {}) -> Tracker {
 
 // Forgets what has been silent for a day. It visits every machine, so it only acts once a minute.
 pub fn Tracker.sweep(edit self, now: MonotonicTime) {
+  // Nothing is forgotten early, and what's left is unchanged.
+  claim every release, earlier in old @swarms {
+    if now - 24h < earlier.active_until { @swarms.has(release) }
+  }
+
+  claim every release, each in @swarms {
+    (old @swarms).get(release) is some(earlier)
+      and each.completed == earlier.completed
+      and (each.machines == earlier.machines
+        or each.machines == earlier.machines.filter(machine => now - 24h < machine.active_until))
+  }
+
   if now < @next_sweep { return }
   @next_sweep = now + sweep_interval
   cutoff = now - retention
@@ -130,6 +142,9 @@ pub fn Tracker.announce(
 
 // A release that nobody has announced has an empty swarm.
 pub fn Tracker.progress(self, release: Name, now: MonotonicTime) -> Progress {
+  claim rules.is_summary(result, @machines(release), now)
+  claim result.completed == @completed(release)
+
   @swarms.get(release)?.progress(now) else Progress {}
 }
 
