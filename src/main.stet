@@ -22,6 +22,11 @@ data Options is cli.Cli {
 
 // Returns true if it was canceled, and false if the socket failed.
 fn serve(socket: net.Socket, interval: Seconds) -> Bool {
+  // Nothing is sent but the answer to the latest datagram.
+  claim before Udp.reply(_, _, bytes) {
+    last protocol.answer returned some(reply) and bytes == reply.bytes
+  }
+
   tokens = Tokens(Clock.monotonic())
   var state = Tracker(interval), datagram = List<u8>()
   loop {

@@ -2,6 +2,7 @@
 import addr { Addr, Endpoint }
 import codec
 import ./machine { Announcement, Name }
+import ./partners
 import ./swarm { Partner, Progress }
 import ./tokens { Tokens }
 import ./tracker { Tracker }
@@ -66,19 +67,28 @@ fn releases_page(tracker: Tracker, after: Str, now: MonotonicTime) -> Text {
 }
 
 fn carry_out(edit tracker: Tracker, request: Request, now: MonotonicTime) -> Text {
+  // The tracker gets the announcement as it was read, and each list gets a fresh draw.
+  claim before Tracker.announce(_, release, announcement, time, _) {
+    request == :announce(release, announcement) and time == now
+  }
+
+  claim before partners.choose(_, _, _, luck) {
+    last Random.below(1 << 48) returned drawn and drawn == luck
+  }
+
   tracker.sweep(now)
   match request {
     :announce(release, announcement) => {
       subject = "{release} {announcement.sequence}"
       luck = Random.below(1 << 48)
-      partners = tracker.announce(release, announcement, now, luck) catch refusal {
+      list = tracker.announce(release, announcement, now, luck) catch refusal {
         return match refusal {
           :stale(latest_sequence) => "stale {subject} {latest_sequence}\n"
           :full => "full {subject}\n"
         }
       }
 
-      "peers {subject} {tracker.interval}\n{partners.map(partner_line).join("")}"
+      "peers {subject} {tracker.interval}\n{list.map(partner_line).join("")}"
     }
     :progress(release) => progress_line(release, tracker.progress(release, now))
     :releases(after) => releases_page(tracker, after, now)
@@ -93,6 +103,12 @@ fn split_token(datagram: [u8]) -> (u64, [u8])? {
   (try (try codec.from_hex(digits)).be64(0), try rest)
 }
 
+fn token_line(token: u64) -> Text { "token {codec.hex(token.be_bytes())}\n" }
+
+spec fn has_valid_token(datagram: [u8], tokens: Tokens, sender: Addr, now: MonotonicTime) -> Bool {
+  split_token(datagram) is some((token, _)) and tokens.is_valid(token, sender, now)
+}
+
 // Carries out the request in a datagram, and returns the reply, if it gets one.
 pub fn answer(
   edit tracker: Tracker,
@@ -101,10 +117,32 @@ pub fn answer(
   datagram: [u8],
   now: MonotonicTime,
 ) -> Text? {
+  spec is_genuine = has_valid_token(datagram, tokens, sender, now)
+
+  // A sender that may be forged changes nothing, and is told nothing but its own token.
+  claim if not is_genuine { identical(tracker, old tracker) }
+  claim if not is_genuine and result is some(reply) {
+    reply == token_line(tokens.issue(sender, now)) and reply.size <= datagram.size
+  }
+
+  // Any other always gets a reply, from code that never sees the key behind the tokens.
+  claim if is_genuine {
+    result == "error bad_request\n" or (last carry_out returned reply and result == reply)
+  }
+
+  claim before carry_out(_, request, time) {
+    last parse_request returned some(parsed) and parsed == request and time == now
+  }
+
+  // Nobody can send others to an address that isn't its own.
+  claim before Tracker.announce(_, _, announcement, _, _) {
+    announcement.endpoint.address == sender
+  }
+
   (token, rest) = try split_token(datagram)
   if not tokens.is_valid(token, sender, now) {
     // The sender may be forged, so it must never get more bytes than were sent.
-    reply = "token {codec.hex(tokens.issue(sender, now).be_bytes())}\n"
+    reply = token_line(tokens.issue(sender, now))
     return if reply.size <= datagram.size { reply } else { none }
   }
 
