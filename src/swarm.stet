@@ -39,6 +39,10 @@ spec fn Swarm.must_refuse(self, announcement: Announcement, now: MonotonicTime) 
     or rules.has_no_room(@machines, @max_machines, announcement.name, now)
 }
 
+// This could only overflow after 2^63 calls. It's apart so that claims can make just that
+// exception.
+pub fn count_up(edit counter: Int) { counter += 1 }
+
 pub fn Swarm.new(timeout: Duration, max_machines: Size) -> Swarm { Swarm { timeout, max_machines } }
 
 // Drops the machines that were already silent at `cutoff`. Their downloads still count.
@@ -116,7 +120,10 @@ fn Swarm.record(edit self, announcement: Announcement, now: MonotonicTime) {
   @active_until = max(@active_until, active_until)
   if known is some(at) {
     download = @machines[at].download.after(announcement.is_finished())
-    if download is :completed and @machines[at].download is not :completed { @completed += 1 }
+    if download is :completed and @machines[at].download is not :completed {
+      count_up(edit @completed)
+    }
+
     @machines[at] = Machine { ..@machines[at], latest: announcement, active_until, download }
   } else {
     download = Download.not_needed.after(announcement.is_finished())
@@ -138,7 +145,7 @@ fn Swarm.give_turns(edit self, chosen: [Size]) {
   }
 
   for at in chosen {
-    @turn_count += 1
+    count_up(edit @turn_count)
     @machines[at].last_turn = @turn_count
   }
 }

@@ -1,4 +1,5 @@
-// Tries the built tracker on real sockets, with the largest swarm and the most releases.
+// Tries the built tracker on real sockets, with odd datagrams, the largest swarm and the most
+// releases.
 import exec
 import net
 import settings
@@ -29,6 +30,18 @@ fn check(is_right: Bool, reply: Str) {
 
 fn partners_in(reply: Str) -> List<Int> {
   reply.lines()[1..].map(line => line[1..].cut(' ').0.to_int() else panic("bad line: {line}"))
+}
+
+// An empty or oversized datagram takes a path through the socket that no simulated test does.
+fn send_odd_datagrams(edit client: Client) {
+  for size in [0, 1, 512, 513, 9217, 65_507] {
+    if Udp.write(client.socket, List.filled(size, u8(0xff))) is not :sent {
+      panic("couldn't send {size} bytes")
+    }
+
+    reply = client.ask("releases")
+    check(reply == "releases end\n", reply)
+  }
 }
 
 fn roll_out(edit client: Client) {
@@ -87,6 +100,7 @@ fn main() {
 
   :ok(socket) = Udp.connect("127.0.0.1", port) else panic("no socket")
   var client = Client { socket }
+  send_odd_datagrams(edit client)
   roll_out(edit client)
   fill_with_releases(edit client)
   if exec.stop(server, :term, 10s) is not :exited(0) { panic("the tracker didn't stop cleanly") }
