@@ -154,6 +154,14 @@ test "a datagram that isn't a request gets no reply" {
   })
 }
 
+test "a request may have 512 bytes, and no more" {
+  with_server(() => {
+    request = "{get_token("a")} releases"
+    expect send_raw("a", request.pad_end(512)) == "releases end\n"
+    expect send_raw("a", request.pad_end(513)) == ""
+  })
+}
+
 test "a malformed request gets an error" {
   with_server(() => {
     for request in [
@@ -169,6 +177,7 @@ test "a malformed request gets an error" {
       "announce v1 a r1 7001 1 9223372036854775808",
       "announce v1 é r1 7001 1 500",
       "announce v1 a\0 r1 7001 1 500",
+      "announce v1 a\u{7f} r1 7001 1 500",
       "announce v1 {"a".repeat(81)} r1 7001 1 500",
     ] {
       expect send("a", request) == "error bad_request\n"

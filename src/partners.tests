@@ -37,6 +37,12 @@ test "a crowded rack still leaves a place for any machine outside it" {
   expect choose_from(machines, machine(99), luck) == [3, 4, 5, 6, 7, 8, 9, luck % 3]
 }
 
+test "however many are outside the rack, each is as likely as any other to be drawn" {
+  machines = rack_of(300, "r2", first: 0)
+  drawn = List.filled_by(600, luck => choose_from(machines, machine(999), luck)[7])
+  for at in 0..300 { expect drawn.count(each => each == at) == 2 }
+}
+
 test "with only one rack, it fills the whole list" {
   expect choose_from(rack_of(20, "r1", first: 0), machine(99), 0) == [0, 1, 2, 3, 4, 5, 6, 7]
 }

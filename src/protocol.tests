@@ -25,6 +25,15 @@ test "any words after a command get a reply" (words: List<Text>) {
   expect server.ask(:v4(1), "{command} {words.join(" ")}").ends_with("\n")
 }
 
+test "a partner is given just as it announced itself" (address: Addr, port: u16, name: Name) {
+  if port == 0 or name == "asker" or (address == :v4(0x7f00_0001) and port == 1) { return }
+  var server = Server()
+  _ = server.ask(address, "announce v1 {name} {name} {port} 1 500")
+  place = if address is :v6(_, _) { "[{address}]:{port}" } else { "{address}:{port}" }
+  expect server.ask(:v4(0x7f00_0001), "announce v1 asker asker 1 1 500")
+    == "peers v1 1 30\n{name} {place} far\n"
+}
+
 test "the longest replies fit in the smallest IPv6 packet" {
   var server = Server()
   most = Int.max_value()

@@ -10,6 +10,13 @@ test "a full tracker refuses a new release until a swarm is empty, and drops the
   expect tracker.swarms.keys().sorted() == ["v1", "v3"]
 }
 
+test "a swarm's place is free from the moment that its last machine is silent" {
+  var tracker = Tracker(30, Limits { max_releases: 1 })
+  _ = tracker.announce("v1", machine(0), start, luck: 0)
+  expect tracker.announce("v2", machine(0), start + 90s - 1us, luck: 0) fails :full
+  expect tracker.announce("v2", machine(0), start + 90s, luck: 0).is_empty()
+}
+
 test "a machine is forgotten after a day of silence, though its swarm lives on" {
   var tracker = Tracker(30)
   _ = tracker.announce("v1", machine(0, sequence: 9), start, luck: 0)
