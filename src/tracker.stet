@@ -60,6 +60,14 @@ pub fn Tracker.sweep(edit self, now: MonotonicTime) {
         or each.machines == earlier.machines.filter(machine => now - 24h < machine.active_until))
   }
 
+  // When it's due, all that's been silent for a day does go.
+  claim if now >= old @next_sweep {
+    @next_sweep == now + 1m and every _, each in @swarms {
+      now - 24h < each.active_until
+        and each.machines.all(machine => now - 24h < machine.active_until)
+    }
+  }
+
   if now < @next_sweep { return }
   @next_sweep = now + sweep_interval
   cutoff = now - retention
