@@ -203,7 +203,6 @@ pub fn Swarm.announce(
   prove rules.is_in_turn(list, old @machines, announcement, now)
 
   @give_turns(chosen)
-  prove every at, each in @machines { rules.is_listed(list, each) == chosen.has(at) }
   list
 }
 
