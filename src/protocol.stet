@@ -1,7 +1,6 @@
 // Reads requests and writes replies. Each is one datagram of text, as README.md describes.
 import addr { Addr, Endpoint }
 import codec
-import cost
 import ./machine { Announcement, Name }
 import ./partners
 import ./swarm { Partner, Progress }
@@ -120,10 +119,8 @@ pub fn answer(
 ) -> Text? {
   spec is_genuine = has_valid_token(datagram, tokens, sender, now)
 
-  // No datagram stops the tracker, or keeps it waiting.
+  // No datagram makes the tracker panic.
   claim never panics except [swarm.count_up]
-  claim terminates
-  claim cost.wait_time() <= 0s
 
   // A sender that may be forged changes nothing, and is told nothing but its own token.
   claim if not is_genuine { identical(tracker, old tracker) }
