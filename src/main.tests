@@ -90,6 +90,29 @@ test "an announcement that arrives late doesn't undo a later one" {
   })
 }
 
+test "a repeat doesn't undo a finish that was announced in the same millisecond" {
+  with_server(() => {
+    _ = send("a", "announce v1 a r1 7001 8 500")
+    expect send("a", "announce v1 a r1 7001 8 0") == "peers v1 8 30\n"
+    reply = send("a", "announce v1 a r1 7001 8 500")
+    expect send("b", "announce v1 b r1 7002 1 0") == "peers v1 1 30\n"
+    expect reply == "stale v1 8 8\n"
+  })
+}
+
+test "a repeat doesn't bring back a name that's been replaced, but a new announcement does" {
+  with_server(() => {
+    _ = send("a", "announce v1 a r1 7001 1 500")
+    _ = send("a", "announce v1 renamed r1 7001 2 0")
+    reply = send("a", "announce v1 a r1 7001 1 500")
+    expect send("b", "announce v1 b r1 7002 1 0") == "peers v1 1 30\n"
+    expect reply == "stale v1 1 1\n"
+    for _ in 0..2 {
+      expect send("a", "announce v1 a r1 7001 2 500") == "peers v1 2 30\nb 127.0.0.1:7002 near\n"
+    }
+  })
+}
+
 test "a machine that lost its copy can start again" {
   with_server(() => {
     _ = send("a", "announce v1 a r1 7001 1 0")

@@ -34,6 +34,15 @@ test "a partner is given just as it announced itself" (address: Addr, port: u16,
     == "peers v1 1 30\n{name} {place} far\n"
 }
 
+test "a late copy of an announcement doesn't send a machine back to its old address" {
+  var server = Server()
+  (old_address, new_address) = (Addr.v4(0x0a00_0001), Addr.v4(0x0a00_0002))
+  _ = server.ask(new_address, "announce v1 a r1 7000 1 500")
+  _ = server.ask(old_address, "announce v1 a r1 7000 1 500")
+  expect server.ask(:v4(0x0a00_0003), "announce v1 b r1 7000 1 500")
+    == "peers v1 1 30\na 10.0.0.2:7000 near\n"
+}
+
 test "the longest replies fit in the smallest IPv6 packet" {
   var server = Server()
   most = Int.max_value()
