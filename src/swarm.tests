@@ -131,6 +131,44 @@ test "a download is counted once, through silence and a second download" {
   }
 }
 
+// There are so few of each that names, hosts and sequences often clash.
+type Few = Int where 0 <= it < 3
+data Report { id: Few, host: Few, rack: Few, sequence: Few, left: Few }
+
+fn Report.announcement(self) -> Announcement {
+  Announcement { ..machine(@host, "r{@rack}", @left, @sequence), name: "m{@id}" }
+}
+
+// A small swarm's progress, and the partners that each kind of newcomer would get.
+fn Swarm.outside_view(self) -> (Progress, List<List<Partner>>) {
+  var lists = List<List<Partner>>()
+  for rack in 0..3 {
+    for left in 0..2 {
+      var trial = copy self
+      list = trial.announce(machine(9, "r{rack}", left), start, luck: 0)
+      lists.push(list.sorted_by(partner => partner.name[..]))
+    }
+  }
+
+  (@progress(start), lists)
+}
+
+test "repeating any earlier announcement changes nobody's partners, nor the progress" (
+  reports: List<Report>,
+) {
+  var swarm = Swarm(90s, max_machines: 100)
+  var sent = List<Report>()
+  for report in reports {
+    _ = swarm.names_for(report.announcement()) catch :stale(_) {}
+    sent.push_unique(report)
+    view = swarm.outside_view()
+    for earlier in sent {
+      _ = swarm.names_for(earlier.announcement()) catch :stale(_) {}
+      expect swarm.outside_view() == view
+    }
+  }
+}
+
 test "the largest amounts add up exactly" {
   var swarm = Swarm(90s, max_machines: 100)
   for i in 0..3 { _ = swarm.names_for(machine(i, left: Int.max_value())) }
