@@ -17,6 +17,7 @@ SPEC.md leaves these open. Each has the answer that the tracker gives today.
 5. Nobody is sent to a machine that has gone silent.
 6. Nearby peers come first, and equally near ones take turns.
 7. No datagram, however malformed, stops the tracker.
+8. Repeating an announcement never undoes a later one that the swarm remembers.
 
 ## Other rules
 - A machine is known by its name. If it announces from a new address, port or rack, it has moved.
@@ -24,7 +25,7 @@ SPEC.md leaves these open. Each has the answer that the tracker gives today.
 - A machine that announces over loopback is only offered to others that do, since that address would lead any other host back to itself. So a build server on the tracker's host should use the host's network address.
 - A new machine is first in line for a turn. Any place on a list sends a machine to the back, and its own announcements don't move it.
 - IPv4 and IPv6 machines are offered to each other.
-- An announcement with the same sequence as the latest is accepted, and may get a different list. A stale one doesn't keep its machine active.
+- An announcement with the same sequence as the latest is accepted if it's the same or only lacks less, and may get a different list. It's stale if it has moved or lacks more, or if another name has since taken its address and port. A stale one doesn't keep its machine active.
 - A finished machine may announce that it lacks something again. It gets partners as usual, but its second download isn't counted.
 - A machine is forgotten a day after it stops being active, or sooner if a full swarm needs its place, and the longest silent goes first. Its download stays in the count, and if it comes back, it's a new machine.
 - A release and its count are forgotten a day after its last machine stops being active, or sooner if a full tracker needs its place. An unknown release's progress is all zeros.

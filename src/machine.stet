@@ -37,6 +37,15 @@ pub data Machine {
   active_until: MonotonicTime,
   download: Download,
   last_turn: Int = 0,  // the number of the latest introduction to it, or 0 if there's been none
+  is_replaced: Bool = false,  // whether another name has announced its endpoint since it did
 }
 
 pub fn Machine.is_active(self, now: MonotonicTime) -> Bool { now < @active_until }
+
+// Whether an announcement under this machine's name could undo something that came after it. Two
+// with the same sequence may have been sent in either order, unless one has got further.
+pub fn Machine.has_overtaken(self, announcement: Announcement) -> Bool {
+  if announcement.sequence != @latest.sequence { return announcement.sequence < @latest.sequence }
+  has_moved = announcement.endpoint != @latest.endpoint or announcement.rack != @latest.rack
+  @is_replaced or has_moved or announcement.left > @latest.left
+}

@@ -82,7 +82,7 @@ table Room | releases: Size | machines: Size | request_time: Duration {
   little   | 2              | 2              | 1us
 }
 
-data Known { report: Report, host: Int, silent_at: Duration }
+data Known { report: Report, host: Int, silent_at: Duration, has_lost_host: Bool = false }
 
 type ModelSwarm {
   known: Map<Int, Known> = Map(),
@@ -118,6 +118,12 @@ fn ModelSwarm.forget(edit self, id: Int) {
 // Lower comes first. Those that have never been introduced are tied.
 fn ModelSwarm.rank(self, asker: Report, peer: Report) -> (Bool, Int) {
   (peer.rack != asker.rack, @introduced.find_last_where(id => id == peer.id) else -1)
+}
+
+fn Known.allows(self, next: Report, host: Int) -> Bool {
+  is_in_place = not @has_lost_host and host == @host and next.rack == @report.rack
+  next.sequence > @report.sequence
+    or (next.sequence == @report.sequence and is_in_place and next.left <= @report.left)
 }
 
 fn Known.line_for(self, asker: Report) -> Text {
@@ -190,12 +196,13 @@ fn Model.check_report(edit self, edit server: Server, release: Int, report: Repo
   }
 
   edit found = @swarms[release]
-  if found.known.get(id) is some(earlier) and earlier.report.sequence > sequence {
+  if found.known.get(id) is some(earlier) and not earlier.allows(report, host) {
     expect reply == "stale v{release} {sequence} {earlier.report.sequence}\n"
     return
   }
 
   for _, edit each in found.known {
+    if each.host == host { each.has_lost_host = true }
     if each.host == host and @now < each.silent_at { each.silent_at = @now }
   }
 

@@ -130,9 +130,18 @@ pub spec fn has_download(machines: [Machine], name: Name, download: Download) ->
   any each in machines { each.latest.name == name and each.download == download }
 }
 
+// It says what the machine said last, or that it has got further, and the machine is still there.
+spec fn confirms(announcement: Announcement, each: Machine) -> Bool {
+  announcement == Announcement { ..each.latest, left: announcement.left }
+    and announcement.left <= each.latest.left
+    and not each.is_replaced
+}
+
 pub spec fn is_stale(announcement: Announcement, machines: [Machine]) -> Bool {
   any each in machines {
-    each.latest.name == announcement.name and each.latest.sequence > announcement.sequence
+    each.latest.name == announcement.name
+      and each.latest.sequence >= announcement.sequence
+      and not confirms(announcement, each)
   }
 }
 
@@ -150,13 +159,13 @@ pub spec fn has_recorded(
   timeout: Duration,
 ) -> Bool {
   has_taken_effect = any each in after {
-    each.latest == announcement and each.active_until == now + timeout
+    each.latest == announcement and each.active_until == now + timeout and not each.is_replaced
   }
 
   has_endpoint_to_itself = every each in after {
     each.latest == announcement
       or each.latest.endpoint != announcement.endpoint
-      or each.active_until <= now
+      or (each.active_until <= now and each.is_replaced)
   }
 
   // No other machine appears, changes or stays active for longer.
@@ -165,6 +174,8 @@ pub spec fn has_recorded(
       each.latest == earlier.latest
         and each.download == earlier.download
         and each.active_until <= earlier.active_until
+        and each.is_replaced
+          == (earlier.is_replaced or earlier.latest.endpoint == announcement.endpoint)
     }
   }
 

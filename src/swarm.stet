@@ -100,7 +100,7 @@ fn Swarm.record(edit self, announcement: Announcement, now: MonotonicTime) {
     == rules.useful_count(old @machines, announcement, now)
 
   known = @machines.find_where(machine => machine.latest.name == announcement.name)
-  if known is some(at) and announcement.sequence < @machines[at].latest.sequence {
+  if known is some(at) and @machines[at].has_overtaken(announcement) {
     fail Refusal.stale(@machines[at].latest.sequence)
   }
 
@@ -113,6 +113,7 @@ fn Swarm.record(edit self, announcement: Announcement, now: MonotonicTime) {
 
     if machine.latest.endpoint == announcement.endpoint {
       machine.active_until = min(machine.active_until, now)
+      machine.is_replaced = true
     }
   }
 
@@ -124,7 +125,8 @@ fn Swarm.record(edit self, announcement: Announcement, now: MonotonicTime) {
       count_up(edit @completed)
     }
 
-    @machines[at] = Machine { ..@machines[at], latest: announcement, active_until, download }
+    last_turn = @machines[at].last_turn
+    @machines[at] = Machine { latest: announcement, active_until, download, last_turn }
   } else {
     download = Download.not_needed.after(announcement.is_finished())
     @machines.push(Machine { latest: announcement, active_until, download })

@@ -116,7 +116,7 @@ test "a machine that finishes under a new name isn't offered to finished ones un
 test "a machine that moves is only offered at its new place" {
   var swarm = Swarm(90s, max_machines: 100)
   _ = swarm.names_for(machine(0))
-  moved = Announcement { ..machine(5, "r2"), name: "m0" }
+  moved = Announcement { ..machine(5, "r2", sequence: 2), name: "m0" }
   expect swarm.names_for(moved) == []
   expect swarm.announce(machine(1), start, luck: 0)
     == [Partner { name: "m0", endpoint: moved.endpoint, is_near: false }]
