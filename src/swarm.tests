@@ -195,3 +195,13 @@ test "a forgotten machine that repeats its last announcement isn't counted again
   _ = swarm.names_for(machine(0, left: 0), 25h)
   expect swarm.progress(start + 25h) == Progress { finished: 1, completed: 1 }
 }
+
+test "a machine that gave up its place isn't counted again if its announcements are repeated" {
+  var swarm = Swarm(3s, max_machines: 1)
+  (lacking, finished) = (machine(0), machine(0, left: 0, sequence: 2))
+  for step, announcement in [lacking, finished, machine(1), lacking, finished] {
+    _ = swarm.names_for(announcement, 3s * step)
+  }
+
+  expect swarm.progress(start + 12s) == Progress { finished: 1, completed: 1 }
+}

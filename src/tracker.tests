@@ -28,3 +28,18 @@ test "a machine is forgotten after a day of silence, though its swarm lives on" 
   tracker.sweep(later)
   expect tracker.announce("v1", machine(0), later, luck: 0).is_empty()
 }
+
+test "a machine that repeats its announcements after two days isn't counted again" {
+  var tracker = Tracker(30)
+  for hour in 0..=48 {
+    now = start + 1h * hour
+    tracker.sweep(now)
+    _ = tracker.announce("v1", machine(9, left: 0), now, luck: 0)
+    if hour is 0 | 48 {
+      _ = tracker.announce("v1", machine(0), now, luck: 0)
+      _ = tracker.announce("v1", machine(0, left: 0, sequence: 2), now, luck: 0)
+    }
+  }
+
+  expect tracker.progress("v1", start + 48h).completed == 1
+}
