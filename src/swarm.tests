@@ -205,3 +205,24 @@ test "a machine that gave up its place isn't counted again if its announcements 
 
   expect swarm.progress(start + 12s) == Progress { finished: 1, completed: 1 }
 }
+
+type Event = report(Report) | silence | sweep
+
+test "whatever is forgotten, the count never exceeds the machines that have downloaded" (
+  events: List<Event>,
+) {
+  var swarm = Swarm(90s, max_machines: each(1, 2, 3))
+  var now = start, lacked = Set<Int>(), finished = Set<Int>()
+  for event in events + events {
+    match event {
+      :report(report) => {
+        _ = swarm.announce(report.announcement(), now, luck: 0) catch _ {}
+        if report.left > 0 { lacked.add(report.id) } else { finished.add(report.id) }
+      }
+      :silence => now += 90s
+      :sweep => swarm.forget_silent(now)
+    }
+
+    expect swarm.progress(now).completed <= lacked.intersection(finished).size
+  }
+}
