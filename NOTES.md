@@ -27,7 +27,7 @@ SPEC.md leaves these open. Each has the answer that the tracker gives today.
 - IPv4 and IPv6 machines are offered to each other.
 - An announcement with the same sequence as the latest is accepted if it's the same or only lacks less, and may get a different list. It's stale if it has moved or lacks more, or if another name has since taken its address and port. A stale one doesn't keep its machine active.
 - A finished machine may announce that it lacks something again. It gets partners as usual, but its second download isn't counted.
-- A machine is forgotten a day after it stops being active, or sooner if a full swarm needs its place, and the longest silent goes first. Its download stays in the count, and if it comes back, it's a new machine.
+- A machine is forgotten a day after it stops being active, or sooner if a full swarm needs its place, and the longest silent goes first. If it comes back, it's a new machine, except that a name that's been counted stays counted, and never counts again.
 - A release and its count are forgotten a day after its last machine stops being active, or sooner if a full tracker needs its place. An unknown release's progress is all zeros.
 - The tracker looks for things to forget at most once a minute, so that day can be a minute longer.
 - A request without a valid token gets no reply if it's shorter than the `token` reply would be. Every real command is long enough.

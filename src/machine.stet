@@ -20,22 +20,9 @@ pub data Announcement {
 
 pub fn Announcement.is_finished(self) -> Bool { @left == 0 }
 
-pub type Download =
-  | not_needed  // It has had the whole release since it was first heard from.
-  | under_way
-  | completed  // This is final, so a machine that downloads a release again isn't counted again.
-
-pub table Download.after(self, is_finished: Bool) -> Download {
-  :completed  | _     => :completed
-  _           | false => :under_way
-  :under_way  | true  => :completed
-  :not_needed | true  => :not_needed
-}
-
 pub data Machine {
   latest: Announcement,
   active_until: MonotonicTime,
-  download: Download,
   last_turn: Int = 0,  // the number of the latest introduction to it, or 0 if there's been none
   is_replaced: Bool = false,  // whether another name has announced its endpoint since it did
 }

@@ -89,7 +89,6 @@ type ModelSwarm {
   introduced: List<Int> = [],  // every partner so far, in order
   has_lacked: Set<Int> = Set(),
   has_completed: Set<Int> = Set(),
-  forgotten_completions: Int = 0,
 }
 
 type Model {
@@ -112,7 +111,6 @@ fn ModelSwarm.forget(edit self, id: Int) {
   @known.swap_remove(id)
   @introduced.retain(each => each != id)
   @has_lacked.swap_remove(id)
-  if @has_completed.swap_remove(id) { @forgotten_completions += 1 }
 }
 
 // Lower comes first. Those that have never been introduced are tied.
@@ -219,8 +217,7 @@ fn Model.progress(self, release: Int) -> Text {
   found = @swarms.get(release) else ModelSwarm {}
   lefts = found.active(@now).map(each => Int(each.report.left))
   counts = "downloading={lefts.count(left => left > 0)} finished={lefts.count(left => left == 0)}"
-  completed = found.has_completed.size + found.forgotten_completions
-  "progress v{release} {counts} completed={completed} left={lefts.sum()}\n"
+  "progress v{release} {counts} completed={found.has_completed.size} left={lefts.sum()}\n"
 }
 
 fn Model.check_progress(edit self, edit server: Server) {

@@ -1,7 +1,7 @@
 // The words that the claims use. `machines` is always what a swarm remembers.
 //
 // Some of this repeats the code, or its numbers, on purpose, so that one slip can't change both.
-import ./machine { Announcement, Download, Machine, Name }
+import ./machine { Announcement, Machine, Name }
 import ./swarm { Partner, Progress }
 
 // What "useful" means.
@@ -126,10 +126,6 @@ pub spec fn has_taken_turns(list: [Partner], before: [Machine], after: [Machine]
   }
 }
 
-pub spec fn has_download(machines: [Machine], name: Name, download: Download) -> Bool {
-  any each in machines { each.latest.name == name and each.download == download }
-}
-
 // It says what the machine said last, or that it has got further, and the machine is still there.
 spec fn confirms(announcement: Announcement, each: Machine) -> Bool {
   announcement == Announcement { ..each.latest, left: announcement.left }
@@ -172,7 +168,6 @@ pub spec fn has_recorded(
   adds_nothing_else = every each in after {
     each.latest.name == announcement.name or any earlier in before {
       each.latest == earlier.latest
-        and each.download == earlier.download
         and each.active_until <= earlier.active_until
         and each.is_replaced
           == (earlier.is_replaced or earlier.latest.endpoint == announcement.endpoint)
@@ -192,23 +187,20 @@ pub spec fn has_recorded(
   has_taken_effect and has_endpoint_to_itself and adds_nothing_else and keeps_active_machines
 }
 
-// The count rises by `added` when a machine that lacked something first lacks nothing, and the
-// swarm remembers which machines are still to be counted, and which have been.
+// A name is counted when its machine goes from lacking something to lacking nothing, unless it
+// already has been or the count is at its limit. No name is ever taken off.
 pub spec fn has_counted(
   announcement: Announcement,
-  before: [Machine],
-  after: [Machine],
-  added: Int,
+  machines: [Machine],
+  before: [Name],
+  after: [Name],
 ) -> Bool {
   name = announcement.name
-  if has_download(before, name, :completed) {
-    added == 0 and has_download(after, name, :completed)
-  } else if announcement.left > 0 {
-    added == 0 and has_download(after, name, :under_way)
-  } else if has_download(before, name, :under_way) {
-    added == 1 and has_download(after, name, :completed)
+  was_lacking = any each in machines { each.latest.name == name and each.latest.left > 0 }
+  if was_lacking and announcement.left == 0 and not before.has(name) and before.size < 10_000 {
+    after == before + [name]
   } else {
-    added == 0 and has_download(after, name, :not_needed)
+    after == before
   }
 }
 

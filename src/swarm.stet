@@ -1,8 +1,11 @@
 // The machines that want one release.
 import addr { Endpoint }
-import ./machine { Announcement, Download, Machine, Name }
+import ./machine { Announcement, Machine, Name }
 import ./partners
-import ./rules { has_download, may_meet }
+import ./rules { may_meet }
+
+// This bounds memory. The count stops here, since going on without names could count one twice.
+const max_counted = 10_000
 
 pub data Partner { name: Name, endpoint: Endpoint, is_near: Bool }
 
@@ -15,14 +18,14 @@ pub data Progress {
 
 pub type Refusal = stale(latest_sequence: Int) | full
 
-// A silent machine stays in `machines` for a while, so that its download is counted exactly once if
-// it comes back.
+// A silent machine stays in `machines` for a while, so that its download is counted if it comes
+// back finished.
 pub type Swarm {
   pub readonly timeout: Duration,  // how long an announcement keeps a machine active
   pub readonly max_machines: Size,
   pub readonly machines: List<Machine> = [],
   turn_count: Int = 0,  // how many introductions it has made
-  pub readonly completed: Int = 0,  // downloads, including those of machines that it has forgotten
+  pub readonly counted: List<Name> = [],  // who has completed a download, even if since forgotten
   pub readonly active_until: MonotonicTime = MonotonicTime.distant_past(),  // when all are silent
 }
   claim @machines.all_distinct(each => each.latest.name)
@@ -30,9 +33,8 @@ pub type Swarm {
   claim @turn_count >= 0
   claim every each in @machines { each.last_turn <= @turn_count }
   claim every each in @machines { each.active_until <= @active_until }
-  claim every each in @machines {
-    if each.download is :under_way { each.latest.left > 0 }
-  }
+  claim @counted.all_distinct(name => name)
+  claim @counted.size <= 10_000
 
 spec fn Swarm.must_refuse(self, announcement: Announcement, now: MonotonicTime) -> Bool {
   rules.is_stale(announcement, @machines)
@@ -48,7 +50,7 @@ pub fn Swarm.new(timeout: Duration, max_machines: Size) -> Swarm { Swarm { timeo
 // Drops the machines that were already silent at `cutoff`. Their downloads still count.
 pub fn Swarm.forget_silent(edit self, cutoff: MonotonicTime) {
   claim @machines == (old @machines).filter(each => cutoff < each.active_until)
-  claim @completed == old @completed
+  claim @counted == old @counted
 
   @machines.retain(each => each.is_active(cutoff))
 }
@@ -82,7 +84,7 @@ fn Swarm.record(edit self, announcement: Announcement, now: MonotonicTime) {
   }
 
   claim if succeeds {
-    rules.has_counted(announcement, old @machines, @machines, @completed - old @completed)
+    rules.has_counted(announcement, old @machines, old @counted, @counted)
   }
 
   claim every each in @machines { rules.has_kept_turn(each, old @machines) }
@@ -120,16 +122,14 @@ fn Swarm.record(edit self, announcement: Announcement, now: MonotonicTime) {
   active_until = now + @timeout
   @active_until = max(@active_until, active_until)
   if known is some(at) {
-    download = @machines[at].download.after(announcement.is_finished())
-    if download is :completed and @machines[at].download is not :completed {
-      count_up(edit @completed)
+    Machine { latest, last_turn, .. } = @machines[at]
+    if announcement.is_finished() and not latest.is_finished() and @counted.size < max_counted {
+      @counted.push_unique(announcement.name)
     }
 
-    last_turn = @machines[at].last_turn
-    @machines[at] = Machine { latest: announcement, active_until, download, last_turn }
+    @machines[at] = Machine { latest: announcement, active_until, last_turn }
   } else {
-    download = Download.not_needed.after(announcement.is_finished())
-    @machines.push(Machine { latest: announcement, active_until, download })
+    @machines.push(Machine { latest: announcement, active_until })
   }
 }
 
@@ -178,14 +178,11 @@ pub fn Swarm.announce(
   }
 
   claim if succeeds {
-    rules.has_counted(announcement, old @machines, @machines, @completed - old @completed)
+    rules.has_counted(announcement, old @machines, old @counted, @counted)
   }
 
-  // A repeat counts for nothing, and nor does anything from a machine that's been counted.
-  claim if (old @machines).any(each => each.latest == announcement) { @completed == old @completed }
-  claim if has_download(old @machines, announcement.name, :completed) {
-    @completed == old @completed
-  }
+  // A repeat counts for nothing.
+  claim if (old @machines).any(each => each.latest == announcement) { @counted == old @counted }
 
   @record(announcement, now)
   chosen = partners.choose(@machines, announcement, now, luck)
@@ -212,7 +209,7 @@ pub fn Swarm.progress(self, now: MonotonicTime) -> Progress {
   Progress {
     downloading: @machines.count(each => each.is_active(now) and not each.latest.is_finished()),
     finished: @machines.count(each => each.is_active(now) and each.latest.is_finished()),
-    completed: @completed,
+    completed: @counted.size,
     bytes_left: @machines.sum(each => i128(if each.is_active(now) { each.latest.left } else { 0 })),
   }
 }

@@ -206,6 +206,18 @@ test "a machine that gave up its place isn't counted again if its announcements 
   expect swarm.progress(start + 12s) == Progress { finished: 1, completed: 1 }
 }
 
+test "the count stops at 10,000, and machines still get partners" {
+  var swarm = Swarm(2s, max_machines: 2)
+  for number in 1..=10_002 {
+    elapsed = 1s * number
+    _ = swarm.names_for(machine(number), elapsed)
+    _ = swarm.names_for(machine(number, left: 0, sequence: 2), elapsed)
+    expect swarm.progress(start + elapsed).completed == min(number, 10_000)
+  }
+
+  expect swarm.names_for(machine(0), 10_003s) == ["m10002"]
+}
+
 type Event = report(Report) | silence | sweep
 
 test "whatever is forgotten, the count never exceeds the machines that have downloaded" (

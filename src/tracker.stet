@@ -29,8 +29,8 @@ spec fn Tracker.machines(self, release: Name) -> [Machine] {
   if @swarms.get(release) is some(found) { found.machines } else { [] }
 }
 
-spec fn Tracker.completed(self, release: Name) -> Int {
-  if @swarms.get(release) is some(found) { found.completed } else { 0 }
+spec fn Tracker.counted(self, release: Name) -> [Name] {
+  if @swarms.get(release) is some(found) { found.counted } else { [] }
 }
 
 spec fn Tracker.is_full(self, now: MonotonicTime) -> Bool {
@@ -55,7 +55,7 @@ pub fn Tracker.sweep(edit self, now: MonotonicTime) {
 
   claim every release, each in @swarms {
     (old @swarms).get(release) is some(earlier)
-      and each.completed == earlier.completed
+      and each.counted == earlier.counted
       and (each.machines == earlier.machines
         or each.machines == earlier.machines.filter(machine => now - 24h < machine.active_until))
   }
@@ -120,16 +120,11 @@ pub fn Tracker.announce(
   }
 
   claim if succeeds {
-    rules.has_counted(
-      announcement,
-      before,
-      @machines(release),
-      @completed(release) - (old self).completed(release),
-    )
+    rules.has_counted(announcement, before, (old self).counted(release), @counted(release))
   }
 
   claim if before.any(each => each.latest == announcement) {
-    @completed(release) == (old self).completed(release)
+    @counted(release) == (old self).counted(release)
   }
 
   // Other releases are left alone, except that a silent one may give up its place.
@@ -151,7 +146,7 @@ pub fn Tracker.announce(
 // A release that nobody has announced has an empty swarm.
 pub fn Tracker.progress(self, release: Name, now: MonotonicTime) -> Progress {
   claim rules.is_summary(result, @machines(release), now)
-  claim result.completed == @completed(release)
+  claim result.completed == @counted(release).size
 
   @swarms.get(release)?.progress(now) else Progress {}
 }
