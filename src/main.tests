@@ -185,8 +185,9 @@ test "a request may have 512 bytes, and no more" {
   })
 }
 
-test "a malformed request gets an error" {
+test "a malformed request gets an error, and changes nothing" {
   with_server(() => {
+    _ = send("b", "announce v1 b r1 7002 1 300")
     for request in [
       "",
       "hello",
@@ -206,7 +207,7 @@ test "a malformed request gets an error" {
       expect send("a", request) == "error bad_request\n"
     }
 
-    expect send("a", "progress v1").contains("downloading=0 finished=0")
+    expect send("a", "progress v1") == "progress v1 downloading=1 finished=0 completed=0 left=300\n"
   })
 }
 

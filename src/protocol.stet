@@ -76,6 +76,11 @@ fn carry_out(edit tracker: Tracker, request: Request, now: MonotonicTime) -> Tex
     last Random.below(1 << 48) returned drawn and drawn == luck
   }
 
+  // Every request sets off a sweep, and both that and any report go by the request's time.
+  claim Tracker.sweep called
+  claim before Tracker.sweep(_, time) { time == now }
+  claim before Tracker.progress(_, _, time) { time == now }
+
   tracker.sweep(now)
   match request {
     :announce(release, announcement) => {
@@ -136,6 +141,9 @@ pub fn answer(
   claim before carry_out(_, request, time) {
     last parse_request returned some(parsed) and parsed == request and time == now
   }
+
+  // A request that can't be read changes nothing.
+  claim if carry_out never called { identical(tracker, old tracker) }
 
   // Nobody can send others to an address that isn't its own.
   claim before Tracker.announce(_, _, announcement, _, _) {
