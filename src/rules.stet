@@ -164,11 +164,11 @@ pub spec fn has_recorded(
       or (each.active_until <= now and each.is_replaced)
   }
 
-  // No other machine appears, changes or stays active for longer.
+  // No other machine appears, changes, stays active for longer or has its silence backdated.
   adds_nothing_else = every each in after {
     each.latest.name == announcement.name or any earlier in before {
       each.latest == earlier.latest
-        and each.active_until <= earlier.active_until
+        and min(earlier.active_until, now) <= each.active_until <= earlier.active_until
         and each.is_replaced
           == (earlier.is_replaced or earlier.latest.endpoint == announcement.endpoint)
     }
@@ -185,6 +185,17 @@ pub spec fn has_recorded(
   }
 
   has_taken_effect and has_endpoint_to_itself and adds_nothing_else and keeps_active_machines
+}
+
+// Nobody is forgotten, except for one machine when a newcomer needs its place.
+pub spec fn has_remembered(name: Name, before: [Machine], after: [Machine], limit: Int) -> Bool {
+  if before.size == limit and every each in before { each.latest.name != name } {
+    after.size == limit
+  } else {
+    every earlier in before {
+      any each in after { each.latest.name == earlier.latest.name }
+    }
+  }
 }
 
 // A name is counted when its machine goes from lacking something to lacking nothing, unless it

@@ -61,6 +61,8 @@ fn Swarm.make_room(edit self, now: MonotonicTime) {
     == (old @machines.size == @max_machines
       and (old @machines).all(each => now < each.active_until))
   claim if fails { identical(self, old self) } else { @machines.size < @max_machines }
+  claim if old @machines.size < @max_machines { identical(self, old self) }
+  claim @machines.size >= old @machines.size - 1
   claim every each in @machines { (old @machines).has(each) }
   claim every each in old @machines {
     if now < each.active_until { @machines.has(each) }
@@ -81,6 +83,10 @@ fn Swarm.record(edit self, announcement: Announcement, now: MonotonicTime) {
   claim if fails { identical(self, old self) }
   claim if succeeds {
     rules.has_recorded(announcement, old @machines, @machines, now, @timeout)
+  }
+
+  claim if succeeds {
+    rules.has_remembered(announcement.name, old @machines, @machines, @max_machines)
   }
 
   claim if succeeds {
@@ -175,6 +181,10 @@ pub fn Swarm.announce(
   claim if fails { identical(self, old self) }
   claim if succeeds {
     rules.has_recorded(announcement, old @machines, @machines, now, @timeout)
+  }
+
+  claim if succeeds {
+    rules.has_remembered(announcement.name, old @machines, @machines, @max_machines)
   }
 
   claim if succeeds {

@@ -60,6 +60,9 @@ pub fn Tracker.sweep(edit self, now: MonotonicTime) {
         or each.machines == earlier.machines.filter(machine => now - 24h < machine.active_until))
   }
 
+  // Until it's due it does nothing, so requests can't put it off.
+  claim if now < old @next_sweep { identical(self, old self) }
+
   // When it's due, all that's been silent for a day does go.
   claim if now >= old @next_sweep {
     @next_sweep == now + 1m and every _, each in @swarms {
@@ -79,6 +82,8 @@ pub fn Tracker.sweep(edit self, now: MonotonicTime) {
 fn Tracker.make_room(edit self, now: MonotonicTime) {
   claim fails == (old self).is_full(now)
   claim if fails { identical(self, old self) } else { @swarms.size < @limits.max_releases }
+  claim if old @swarms.size < @limits.max_releases { identical(self, old self) }
+  claim @swarms.size >= old @swarms.size - 1
   claim every release, earlier in old @swarms { @has_spared(release, earlier, now) }
   claim every release, _ in @swarms { (old @swarms).has(release) }
 
@@ -108,7 +113,7 @@ pub fn Tracker.announce(
   claim if succeeds { rules.is_in_turn(result, before, announcement, now) }
   claim if succeeds { rules.has_taken_turns(result, before, @machines(release)) }
 
-  // The machine is active for three intervals, and a download is counted once.
+  // The machine is active for three intervals, others are remembered, and a download counts once.
   claim if succeeds {
     rules.has_recorded(
       announcement,
@@ -120,6 +125,15 @@ pub fn Tracker.announce(
   }
 
   claim if succeeds {
+    rules.has_remembered(
+      announcement.name,
+      before,
+      @machines(release),
+      @limits.max_machines_per_release,
+    )
+  }
+
+  claim if succeeds {
     rules.has_counted(announcement, before, (old self).counted(release), @counted(release))
   }
 
@@ -127,7 +141,13 @@ pub fn Tracker.announce(
     @counted(release) == (old self).counted(release)
   }
 
-  // Other releases are left alone, except that a silent one may give up its place.
+  // Other releases are left alone, except that one that's silent gives up a place that's needed.
+  claim if (old @swarms).has(release) or old @swarms.size < @limits.max_releases {
+    every other, _ in old @swarms { @swarms.has(other) }
+  } else {
+    @swarms.size == old @swarms.size
+  }
+
   claim every other, earlier in old @swarms { other == release or @has_spared(other, earlier, now) }
   claim every other, _ in @swarms { other == release or (old @swarms).has(other) }
 
