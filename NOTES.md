@@ -1,16 +1,7 @@
 # Notes
 
 ## Open questions
-SPEC.md leaves these open. Each has the answer that the tracker gives today.
-
-- **What is a useful partner?** Any other active machine in the swarm, unless both are finished. The tracker doesn't know which pieces a machine has. Apart from loopback, it takes every address to be reachable, so IPv4 and IPv6 machines are offered to each other, and so are link-local ones. It could keep them apart.
-- **What is a completed download?** A machine that lacked some of a release and later lacks nothing. A machine that had it all from the start, such as the build server, is finished but hasn't completed a download. Nor has one whose finish is the first that the swarm knows of it, because its earlier announcements were lost, late or forgotten.
-- **Will more than 10,000 names ever download one release?** The count stops there, because counting nobody twice means keeping every name. The limit could be higher, at about 100 bytes a name.
-- **How even is "evenly"?** Machines in one rack get about the same number of introductions, but racks of different sizes don't. The only machine outside a large rack is on all of that rack's lists, which rule 3 forces. Beside twelve racks of 40, a lone machine is on about 1 list an interval and each of a rack of three on 3, where the average is 8. No rule forces that: the last place could favor small racks, but large ones would then have fewer links to each other. For now, give a build server the name of a rack that it's near.
-- **Should lists vary in a swarm with only one rack?** Nothing is drawn there, so machines that announce in a fixed order keep the same partners until one joins, finishes or leaves. A contrived order splits a rack of 32 into halves that don't meet. The last place could be drawn there too, with a less even load.
-- **Which of two names has an address and port?** The one whose new announcement arrived last, since the sequences of different names aren't compared. So if a machine is renamed, and an announcement under its old name arrives late and for the first time, the old name stands until the machine's next one. If all sequences were times, they could be compared.
-- **Who may announce?** Anyone who can reach the port, under any name. The tracker is for a team's own network. One faulty client can take all 500 places for releases, or shut a name out for a day by using the highest sequence. There's no quota for an address.
-- **Does a restart lose anything?** Nothing is saved. Swarms fill again as machines announce, and the counts of completed downloads start again at 0.
+- **Should a replaced machine be reported again if the name that took its address and port moves on, or is forgotten?** Today it isn't, since the ticket for `machines` says "until an announcement of its own is accepted again". So rule 9 says "has taken" where the ticket's says "has". Otherwise a machine that was renamed and then moved would be lost under its old name. The cost is that a machine that died stays hidden once another has used its address and port, however briefly.
 
 ## Rules that must always hold
 1. A machine is never introduced to itself.
@@ -21,16 +12,30 @@ SPEC.md leaves these open. Each has the answer that the tracker gives today.
 6. Nearby peers come first, and equally near ones take turns.
 7. No datagram, however malformed, stops the tracker.
 8. Repeating an announcement never undoes a later one that the swarm remembers.
+9. A remembered machine that lacks something is always reported as exactly one of moving, stuck or lost, unless another name has taken its address and port. If it stays that way while someone pages through `unfinished`, they see it exactly once, whoever else comes or goes.
+10. At any one moment, `machines`, `racks` and `progress` agree with one another.
+11. Asking for a report never uses up a turn, keeps a machine active or changes its idle time.
 
 ## Other rules
+- A useful partner is any other active machine in the swarm, whatever its state, unless both are finished. Apart from loopback, every address is taken to be reachable, so IPv4 and IPv6 machines are offered to each other, and so are link-local ones.
+- A machine that had it all from the start, such as the build server, is finished but hasn't completed a download. Nor has one whose finish is the first that the swarm knows of it, because its earlier announcements were lost, late or forgotten.
+- A release's count of completed downloads stops at 10,000, because counting nobody twice means keeping every name.
+- "Evenly" means among equally near peers, so machines in racks of different sizes get different numbers of introductions. The only machine outside a large rack is on all of that rack's lists. Beside twelve racks of 40, a lone machine is on about 1 list an interval, where the average is 8. So give a build server the name of a rack that it's near.
+- Nothing is drawn in a swarm with only one rack, so machines that announce in a fixed order keep the same partners until one joins, finishes or leaves.
+- Anyone who can reach the port may announce, under any name, and there's no quota for an address. One faulty client can take all 500 places for releases, or shut a name out for a day by using the highest sequence.
+- After a restart, swarms fill again as machines announce. Counts and idle times start again at 0, and machines that were lost or retired are unknown.
 - A machine is known by its name. If it announces from a new address, port or rack, it has moved.
 - If another name announces the same address and port for a release, the earlier machine stops being active at once. But a new name needs a place of its own, so a full swarm refuses it until some machine is silent.
-- A machine that announces over loopback is only offered to others that do, since that address would lead any other host back to itself. So a build server on the tracker's host should use the host's network address.
+- Of two names, the one whose new announcement arrived last has the address and port, since the sequences of different names aren't compared. So if a machine is renamed, and an announcement under its old name arrives late and for the first time, the old name stands until the machine's next one.
+- Each remembered machine is in one state. One that lacks nothing is `finished` while it's active, and then `retired`. One that lacks something is `lost` if it's silent, `stuck` if it's active and has been idle for at least `--stuck-after` intervals, and otherwise `moving`.
+- A machine whose address and port another name has taken is in no state and no report, until an announcement of its own is accepted again. That goes for one that was already silent, too. A download that it completed stays counted.
+- Idle time runs from the latest accepted announcement that was the machine's first in the swarm, or lacked less than the one before, or lacked something when the one before lacked nothing. Nothing else restarts it, not even coming back after being replaced.
+- A machine that announces over loopback is only offered to others that do, since that address would lead any other host back to itself. So a build server on the tracker's host should use the host's network address. `machines` lists it for anyone who asks.
 - A new machine is first in line for a turn. Any place on a list sends a machine to the back, and its own announcements don't move it.
 - An announcement with the same sequence as the latest is accepted if it's the same or only lacks less, and may get a different list. It's stale if it has moved or lacks more, or if another name has since taken its address and port. A stale one doesn't keep its machine active.
 - A finished machine may announce that it lacks something again. It gets partners as usual, but its second download isn't counted.
-- A machine is forgotten a day after it stops being active, or sooner if a full swarm needs its place, and the longest silent goes first. If it comes back, it's a new machine, except that a name that's been counted stays counted, and never counts again.
+- A machine is forgotten a day after it stops being active, or sooner if a full swarm needs its place, and the longest silent goes first, even if it's lost. It's then in no report. If it comes back, it's a new machine with a new idle time, except that a name that's been counted stays counted, and never counts again.
 - A release and its count are forgotten a day after its last machine stops being active, or sooner if a full tracker needs its place. An unknown release's progress is all zeros.
-- The tracker looks for things to forget at most once a minute, so that day can be a minute longer.
+- The tracker looks for things to forget at most once a minute, before it answers an announcement or a report, so that day can be a minute longer.
 - A request without a valid token gets no reply if it's shorter than the `token` reply would be. Every real command is long enough.
 - The exit code is 0 after SIGTERM, 2 for a bad option, and 1 if the socket can't be opened or fails.
