@@ -20,14 +20,32 @@ pub data Announcement {
 
 pub fn Announcement.is_finished(self) -> Bool { @left == 0 }
 
+pub type State = moving | stuck | lost | finished | retired
+
 pub data Machine {
   latest: Announcement,
   active_until: MonotonicTime,
+  idle_since: MonotonicTime,  // when it joined, last got further or began another download
   last_turn: Int = 0,  // the number of the latest introduction to it, or 0 if there's been none
   is_replaced: Bool = false,  // whether another name has announced its endpoint since it did
 }
 
 pub fn Machine.is_active(self, now: MonotonicTime) -> Bool { now < @active_until }
+
+// A replaced machine has no state, or one that was only renamed would be reported as lost.
+pub fn Machine.state(self, now: MonotonicTime, max_idle: Duration) -> State? {
+  if @is_replaced { return none }
+  if @latest.is_finished() {
+    return if @is_active(now) { :finished } else { :retired }
+  }
+
+  if not @is_active(now) { return :lost }
+  if now - @idle_since >= max_idle { :stuck } else { :moving }
+}
+
+pub fn Machine.is_idle_time_restarted_by(self, announcement: Announcement) -> Bool {
+  announcement.left < @latest.left or (@latest.is_finished() and not announcement.is_finished())
+}
 
 // Whether an announcement under this machine's name could undo something that came after it. Two
 // with the same sequence may have been sent in either order, unless one has got further.

@@ -62,7 +62,21 @@ test "--interval sets how often machines are asked to announce, and when they co
     expect send("b", "announce v1 b r1 7002 1 300") == "{header}a 127.0.0.1:7001 near\n"
     wait(200ms)
     expect send("b", "announce v1 b r1 7002 1 300") == header
-    expect send("x", "progress v1") == "progress v1 downloading=1 finished=0 completed=0 left=300\n"
+    expect send("x", "progress v1")
+      == "progress v1 downloading=1 finished=0 completed=0 left=300 stuck=0 lost=1\n"
+  })
+}
+
+test "--stuck-after sets how many idle intervals make a machine stuck, and is 10 if left out" {
+  (option, intervals) = each(("", 10), ("--stuck-after 2", 2), ("--stuck-after 1000", 1000))
+  settings = "--listen 127.0.0.1:8090 --interval 7 {option}".words().map(word => copy word)
+  scenarios.run(main, settings: settings, () => {
+    _ = send("a", "announce v1 a r1 7001 1 500")
+    wait(7s * intervals - 1s, jumps: 2)
+    _ = send("a", "announce v1 a r1 7001 2 500")
+    expect send("x", "progress v1").ends_with(" stuck=0 lost=0\n")
+    wait(1s)
+    expect send("x", "progress v1").ends_with(" stuck=1 lost=0\n")
   })
 }
 
@@ -123,15 +137,19 @@ test "a machine that lost its copy can start again" {
 
 test "progress follows a release from its first copy to silence" {
   with_server(() => {
-    expect send("x", "progress v1") == "progress v1 downloading=0 finished=0 completed=0 left=0\n"
+    expect send("x", "progress v1")
+      == "progress v1 downloading=0 finished=0 completed=0 left=0 stuck=0 lost=0\n"
     _ = send("origin", "announce v1 origin r0 7000 1 0")
     _ = send("a", "announce v1 a r1 7001 1 500")
     _ = send("b", "announce v1 b r1 7002 1 300")
-    expect send("x", "progress v1") == "progress v1 downloading=2 finished=1 completed=0 left=800\n"
+    expect send("x", "progress v1")
+      == "progress v1 downloading=2 finished=1 completed=0 left=800 stuck=0 lost=0\n"
     for _ in 0..3 { _ = send("a", "announce v1 a r1 7001 2 0") }
-    expect send("x", "progress v1") == "progress v1 downloading=1 finished=2 completed=1 left=300\n"
+    expect send("x", "progress v1")
+      == "progress v1 downloading=1 finished=2 completed=1 left=300 stuck=0 lost=0\n"
     wait(90s)
-    expect send("x", "progress v1") == "progress v1 downloading=0 finished=0 completed=1 left=0\n"
+    expect send("x", "progress v1")
+      == "progress v1 downloading=0 finished=0 completed=1 left=0 stuck=0 lost=1\n"
   })
 }
 
@@ -142,7 +160,8 @@ test "machines that all report finishing twice, at once, are each counted once" 
       tasks.map_index(6, i => send("{i}", "announce v1 m{i % 3} r1 700{i % 3} 2 0"))
     })
 
-    expect send("x", "progress v1") == "progress v1 downloading=0 finished=3 completed=3 left=0\n"
+    expect send("x", "progress v1")
+      == "progress v1 downloading=0 finished=3 completed=3 left=0 stuck=0 lost=0\n"
   })
 }
 
@@ -150,7 +169,10 @@ test "every swarm's progress is listed, a page at a time" {
   with_server(() => {
     expect send("a", "releases") == "releases end\n"
     for i in reverse 1..=7 { _ = send("a", "announce v{i} a r1 7001 1 {i}") }
-    lines = List.filled_by(8, i => "progress v{i} downloading=1 finished=0 completed=0 left={i}\n")
+    lines = List.filled_by(
+      8,
+      i => "progress v{i} downloading=1 finished=0 completed=0 left={i} stuck=0 lost=0\n",
+    )
     expect send("a", "releases") == "releases more\n{lines[1..7].join("")}"
     expect send("a", "releases v6") == "releases end\n{lines[7]}"
     expect send("a", "releases v1") == "releases end\n{lines[2..].join("")}"
@@ -207,7 +229,8 @@ test "a malformed request gets an error, and changes nothing" {
       expect send("a", request) == "error bad_request\n"
     }
 
-    expect send("a", "progress v1") == "progress v1 downloading=1 finished=0 completed=0 left=300\n"
+    expect send("a", "progress v1")
+      == "progress v1 downloading=1 finished=0 completed=0 left=300 stuck=0 lost=0\n"
   })
 }
 
@@ -229,7 +252,8 @@ test "after a restart, machines get new tokens and the swarm fills again" {
     start([])
     expect send_raw("a", "{old_token} announce v1 a r1 7001 2 0").starts_with("token ")
     _ = send("a", "announce v1 a r1 7001 2 0")
-    expect send("a", "progress v1") == "progress v1 downloading=0 finished=1 completed=0 left=0\n"
+    expect send("a", "progress v1")
+      == "progress v1 downloading=0 finished=1 completed=0 left=0 stuck=0 lost=0\n"
   })
 }
 
@@ -242,7 +266,12 @@ test "SIGTERM stops the tracker at once" {
 }
 
 test "a bad option exits with 2" {
-  options = each("", "--listen nowhere", "--listen 127.0.0.1:8090 --interval {each(0, 3601)}")
+  options = each(
+    "",
+    "--listen nowhere",
+    "--listen 127.0.0.1:8090 --interval {each(0, 3601)}",
+    "--listen 127.0.0.1:8090 --stuck-after {each("1", "1001", "-2", "2.5", "soon", "")}",
+  )
   scenarios.run(main, autostart: false, () => { expect run_command(options).exit_code == 2 })
 }
 

@@ -46,9 +46,9 @@ fn partner_line(partner: Partner) -> Text {
 }
 
 fn progress_line(release: Name, progress: Progress) -> Text {
-  Progress { downloading, finished, completed, bytes_left } = progress
+  Progress { downloading, finished, completed, bytes_left, stuck, lost } = progress
   counts = "downloading={downloading} finished={finished} completed={completed}"
-  "progress {release} {counts} left={bytes_left}\n"
+  "progress {release} {counts} left={bytes_left} stuck={stuck} lost={lost}\n"
 }
 
 fn releases_page(tracker: Tracker, after: Str, now: MonotonicTime) -> Text {

@@ -1,8 +1,8 @@
 // These tests only look at datagrams, so they cover everything between a request and its reply.
 import ./samples { start }
-import ./tracker { Limits, Seconds }
+import ./tracker { Intervals, Limits, Seconds }
 
-type Server { tracker: Tracker = Tracker(30), tokens: Tokens, now: MonotonicTime = start }
+type Server { tracker: Tracker = Tracker(30, 10), tokens: Tokens, now: MonotonicTime = start }
 
 fn Server.new() -> Server { Server { tokens: Tokens(start) } }
 
@@ -67,7 +67,7 @@ type Few = Int where 0 <= it < 3
 // A report usually comes from the machine's own host, and sometimes from another's.
 data Report { id: Id, other_host: Id?, rack: Few, sequence: Few, left: Few }
 
-type Pause = second | nearly_half_a_timeout | half_a_timeout | nearly_a_day | day
+type Pause = second | interval | nearly_half_a_timeout | half_a_timeout | nearly_a_day | day
 
 type Step =
   | report(release: Few, report: Report)
@@ -82,7 +82,13 @@ table Room | releases: Size | machines: Size | request_time: Duration {
   little   | 2              | 2              | 1us
 }
 
-data Known { report: Report, host: Int, silent_at: Duration, has_lost_host: Bool = false }
+data Known {
+  report: Report,
+  host: Int,
+  silent_at: Duration,
+  history: List<(Duration, Int)>,  // when each report was accepted, and what it lacked
+  has_lost_host: Bool = false,
+}
 
 type ModelSwarm {
   known: Map<Int, Known> = Map(),
@@ -93,6 +99,7 @@ type ModelSwarm {
 
 type Model {
   interval: Int,
+  stuck_after: Int,
   room: Room,
   now: Duration = 0s,
   next_look: Duration = 0s,  // when it next looks for things to forget
@@ -122,6 +129,35 @@ fn Known.allows(self, next: Report, host: Int) -> Bool {
   is_in_place = not @has_lost_host and host == @host and next.rack == @report.rack
   next.sequence > @report.sequence
     or (next.sequence == @report.sequence and is_in_place and next.left <= @report.left)
+}
+
+fn Known.idle(self, now: Duration) -> Duration {
+  for at in reverse 1..@history.size {
+    ((_, earlier_left), (time, left)) = (@history[at - 1], @history[at])
+    if left < earlier_left or (left > 0 and earlier_left == 0) { return now - time }
+  }
+
+  now - @history[0].0
+}
+
+fn Model.state(self, known: Known) -> Str {
+  match (@now < known.silent_at, known.report.left) {
+    (true, 0) => "finished"
+    (false, 0) => "retired"
+    (false, _) => "lost"
+    (true, _) if known.idle(@now) >= 1s * @interval * @stuck_after => "stuck"
+    (true, _) => "moving"
+  }
+}
+
+// The machines that are in some state.
+fn Model.reported(self, release: Int) -> List<Known> {
+  found = @swarms.get(release) else return []
+  found.known.values().filter(each => not each.has_lost_host)
+}
+
+fn Model.counts(self, machines: [Known], states: [Str]) -> Text {
+  states.map(state => "{state}={machines.count(each => @state(each) == state)}").join(" ")
 }
 
 fn Known.line_for(self, asker: Report) -> Text {
@@ -204,7 +240,9 @@ fn Model.check_report(edit self, edit server: Server, release: Int, report: Repo
     if each.host == host and @now < each.silent_at { each.silent_at = @now }
   }
 
-  found.known[id] = Known { report, host, silent_at: @now + 3s * @interval }
+  var history = copy (found.known.get(id)?.history else [])
+  history.push((@now, left))
+  found.known[id] = Known { report, host, silent_at: @now + 3s * @interval, history }
   if left > 0 { found.has_lacked.add(id) }
   if left == 0 and found.has_lacked.has(id) { found.has_completed.add(id) }
 
@@ -217,7 +255,9 @@ fn Model.progress(self, release: Int) -> Text {
   found = @swarms.get(release) else ModelSwarm {}
   lefts = found.active(@now).map(each => Int(each.report.left))
   counts = "downloading={lefts.count(left => left > 0)} finished={lefts.count(left => left == 0)}"
-  "progress v{release} {counts} completed={found.has_completed.size} left={lefts.sum()}\n"
+  held_up = @counts(@reported(release), ["stuck", "lost"])
+  completed = found.has_completed.size
+  "progress v{release} {counts} completed={completed} left={lefts.sum()} {held_up}\n"
 }
 
 fn Model.check_progress(edit self, edit server: Server) {
@@ -240,6 +280,7 @@ fn Model.check_step(edit self, edit server: Server, step: Step) {
     }
     :pause(pause) => @now += match pause {
       :second => 1s
+      :interval => 1s * @interval
       :nearly_half_a_timeout => 1500ms * @interval - 1s
       :half_a_timeout => 1500ms * @interval
       :nearly_a_day => 24h - 1s
@@ -250,11 +291,15 @@ fn Model.check_step(edit self, edit server: Server, step: Step) {
   @check_progress(edit server)
 }
 
-test "every reply agrees with the model" (interval: Seconds, steps: List<Step>) {
+test "every reply agrees with the model" (
+  interval: Seconds,
+  stuck_after: Intervals,
+  steps: List<Step>,
+) {
   for room in Room.all {
     limits = Limits { max_releases: room.releases, max_machines_per_release: room.machines }
-    var server = Server { tracker: Tracker(interval, limits), tokens: Tokens(start) }
-    var model = Model { interval, room }
+    var server = Server { tracker: Tracker(interval, stuck_after, limits), tokens: Tokens(start) }
+    var model = Model { interval, stuck_after, room }
     for step in steps { model.check_step(edit server, step) }
   }
 }

@@ -2,6 +2,7 @@
 import addr { Endpoint }
 import ./machine { Announcement, Machine, Name }
 import ./partners
+import ./reports { Tally }
 import ./rules { may_meet }
 
 // This bounds memory. The count stops here, since going on without names could count one twice.
@@ -14,12 +15,14 @@ pub data Progress {
   finished: Int = 0,     // active machines that lack nothing
   completed: Int = 0,    // downloads that have been completed, even by machines that are now silent
   bytes_left: i128 = 0,  // what the active machines lack between them
+  stuck: Int = 0,        // those of the downloading that have been idle for too long
+  lost: Int = 0,         // silent machines that lack something
 }
 
 pub type Refusal = stale(latest_sequence: Int) | full
 
-// A silent machine stays in `machines` for a while, so that its download is counted if it comes
-// back finished.
+// A silent machine stays in `machines` for a while, so that it can be reported as lost, and its
+// download is counted if it comes back finished.
 pub type Swarm {
   pub readonly timeout: Duration,  // how long an announcement keeps a machine active
   pub readonly max_machines: Size,
@@ -129,13 +132,15 @@ fn Swarm.record(edit self, announcement: Announcement, now: MonotonicTime) {
   @active_until = max(@active_until, active_until)
   if known is some(at) {
     Machine { latest, last_turn, .. } = @machines[at]
+    is_restarted = @machines[at].is_idle_time_restarted_by(announcement)
+    idle_since = if is_restarted { now } else { @machines[at].idle_since }
     if announcement.is_finished() and not latest.is_finished() and @counted.size < max_counted {
       @counted.push_unique(announcement.name)
     }
 
-    @machines[at] = Machine { latest: announcement, active_until, last_turn }
+    @machines[at] = Machine { latest: announcement, active_until, idle_since, last_turn }
   } else {
-    @machines.push(Machine { latest: announcement, active_until })
+    @machines.push(Machine { latest: announcement, active_until, idle_since: now })
   }
 }
 
@@ -215,11 +220,8 @@ pub fn Swarm.announce(
   list
 }
 
-pub fn Swarm.progress(self, now: MonotonicTime) -> Progress {
-  Progress {
-    downloading: @machines.count(each => each.is_active(now) and not each.latest.is_finished()),
-    finished: @machines.count(each => each.is_active(now) and each.latest.is_finished()),
-    completed: @counted.size,
-    bytes_left: @machines.sum(each => i128(if each.is_active(now) { each.latest.left } else { 0 })),
-  }
+pub fn Swarm.progress(self, now: MonotonicTime, max_idle: Duration) -> Progress {
+  Tally { moving, stuck, lost, finished, bytes_left, .. } = reports.tally(@machines, now, max_idle)
+  completed = @counted.size
+  Progress { downloading: moving + stuck, finished, completed, bytes_left, stuck, lost }
 }

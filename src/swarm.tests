@@ -1,6 +1,8 @@
 import random
 import ./samples { machine, start }
 
+const max_idle = 5m
+
 // Machines are numbered rack by rack.
 fn fleet(rack_sizes: [Int]) -> List<Announcement> {
   var machines = List<Announcement>()
@@ -127,7 +129,7 @@ test "a download is counted once, through silence and a second download" {
   for round, left in [500, 0, 0, 500, 0] {
     elapsed = 1h * round
     _ = swarm.names_for(machine(0, left: left, sequence: round), elapsed)
-    expect swarm.progress(start + elapsed).completed == min(round, 1)
+    expect swarm.progress(start + elapsed, max_idle).completed == min(round, 1)
   }
 }
 
@@ -150,7 +152,7 @@ fn Swarm.outside_view(self) -> (Progress, List<List<Partner>>) {
     }
   }
 
-  (@progress(start), lists)
+  (@progress(start, max_idle), lists)
 }
 
 test "repeating any earlier announcement changes nobody's partners, nor the progress" (
@@ -172,7 +174,7 @@ test "repeating any earlier announcement changes nobody's partners, nor the prog
 test "the largest amounts add up exactly" {
   var swarm = Swarm(90s, max_machines: 100)
   for i in 0..3 { _ = swarm.names_for(machine(i, left: Int.max_value())) }
-  expect "{swarm.progress(start).bytes_left}" == "27670116110564327421"
+  expect "{swarm.progress(start, max_idle).bytes_left}" == "27670116110564327421"
 }
 
 test "a full swarm refuses a newcomer until someone is silent, and keeps its count" {
@@ -183,7 +185,7 @@ test "a full swarm refuses a newcomer until someone is silent, and keeps its cou
   expect swarm.names_for(machine(2), 89s) fails :full
   expect swarm.names_for(machine(1), 89s) == ["m0"]
   expect swarm.names_for(machine(2), 90s) == ["m1"]
-  expect swarm.progress(start + 90s).completed == 1
+  expect swarm.progress(start + 90s, max_idle).completed == 1
 }
 
 test "a forgotten machine that repeats its last announcement isn't counted again" {
@@ -193,7 +195,7 @@ test "a forgotten machine that repeats its last announcement isn't counted again
   swarm.forget_silent(start + 90s)
   expect swarm.machines.is_empty()
   _ = swarm.names_for(machine(0, left: 0), 25h)
-  expect swarm.progress(start + 25h) == Progress { finished: 1, completed: 1 }
+  expect swarm.progress(start + 25h, max_idle) == Progress { finished: 1, completed: 1 }
 }
 
 test "a machine that gave up its place isn't counted again if its announcements are repeated" {
@@ -203,7 +205,7 @@ test "a machine that gave up its place isn't counted again if its announcements 
     _ = swarm.names_for(announcement, 3s * step)
   }
 
-  expect swarm.progress(start + 12s) == Progress { finished: 1, completed: 1 }
+  expect swarm.progress(start + 12s, max_idle) == Progress { finished: 1, completed: 1 }
 }
 
 test "the count stops at 10,000, and machines still get partners" {
@@ -212,7 +214,7 @@ test "the count stops at 10,000, and machines still get partners" {
     elapsed = 1s * number
     _ = swarm.names_for(machine(number), elapsed)
     _ = swarm.names_for(machine(number, left: 0, sequence: 2), elapsed)
-    expect swarm.progress(start + elapsed).completed == min(number, 10_000)
+    expect swarm.progress(start + elapsed, max_idle).completed == min(number, 10_000)
   }
 
   expect swarm.names_for(machine(0), 10_003s) == ["m10002"]
@@ -235,6 +237,6 @@ test "whatever is forgotten, the count never exceeds the machines that have down
       :sweep => swarm.forget_silent(now)
     }
 
-    expect swarm.progress(now).completed <= lacked.intersection(finished).size
+    expect swarm.progress(now, max_idle).completed <= lacked.intersection(finished).size
   }
 }

@@ -8,12 +8,14 @@ const retention = 24h           // how long silent machines and empty swarms are
 const sweep_interval = 1m
 
 pub type Seconds = Int where 1 <= it <= 3600
+pub type Intervals = Int where 2 <= it <= 1000
 
 pub type Limit = Size where it >= 1
 pub data Limits { max_releases: Limit = 500, max_machines_per_release: Limit = 5000 }
 
 pub type Tracker {
-  pub readonly interval: Seconds,  // how often machines are asked to announce
+  pub readonly interval: Seconds,       // how often machines are asked to announce
+  pub readonly stuck_after: Intervals,  // how long a download can be idle before it's stuck
   limits: Limits,
   swarms: Map<Name, Swarm> = Map(),
   next_sweep: MonotonicTime = MonotonicTime.distant_past(),
@@ -23,7 +25,9 @@ pub type Tracker {
     each.timeout == Duration.from_seconds(3 * @interval)
       and each.max_machines == @limits.max_machines_per_release
   }
-  claim every method { @interval == old @interval and @limits == old @limits }
+  claim every method {
+    @interval == old @interval and @stuck_after == old @stuck_after and @limits == old @limits
+  }
 
 spec fn Tracker.machines(self, release: Name) -> [Machine] {
   if @swarms.get(release) is some(found) { found.machines } else { [] }
@@ -42,9 +46,15 @@ spec fn Tracker.has_spared(self, release: Name, earlier: Swarm, now: MonotonicTi
   if @swarms.get(release) is some(found) { found == earlier } else { earlier.active_until <= now }
 }
 
-pub fn Tracker.new(interval: Seconds, limits: Limits = Limits {}) -> Tracker {
-  Tracker { interval, limits }
+pub fn Tracker.new(
+  interval: Seconds,
+  stuck_after: Intervals,
+  limits: Limits = Limits {},
+) -> Tracker {
+  Tracker { interval, stuck_after, limits }
 }
+
+fn Tracker.max_idle(self) -> Duration { Duration.from_seconds(@interval * @stuck_after) }
 
 // Forgets what has been silent for a day. It visits every machine, so it only acts once a minute.
 pub fn Tracker.sweep(edit self, now: MonotonicTime) {
@@ -168,7 +178,7 @@ pub fn Tracker.progress(self, release: Name, now: MonotonicTime) -> Progress {
   claim rules.is_summary(result, @machines(release), now)
   claim result.completed == @counted(release).size
 
-  @swarms.get(release)?.progress(now) else Progress {}
+  @swarms.get(release)?.progress(now, @max_idle()) else Progress {}
 }
 
 // Returns the releases whose names sort after `cursor`, in order.

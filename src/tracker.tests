@@ -1,7 +1,7 @@
 import ./samples { machine, start }
 
 test "a full tracker refuses a new release until a swarm is empty, and drops the oldest" {
-  var tracker = Tracker(30, Limits { max_releases: 2 })
+  var tracker = Tracker(30, 10, Limits { max_releases: 2 })
   _ = tracker.announce("v1", machine(0), start, luck: 0)
   _ = tracker.announce("v2", machine(0), start + 1s, luck: 0)
   expect tracker.announce("v3", machine(0), start + 89s, luck: 0) fails :full
@@ -11,14 +11,14 @@ test "a full tracker refuses a new release until a swarm is empty, and drops the
 }
 
 test "a swarm's place is free from the moment that its last machine is silent" {
-  var tracker = Tracker(30, Limits { max_releases: 1 })
+  var tracker = Tracker(30, 10, Limits { max_releases: 1 })
   _ = tracker.announce("v1", machine(0), start, luck: 0)
   expect tracker.announce("v2", machine(0), start + 90s - 1us, luck: 0) fails :full
   expect tracker.announce("v2", machine(0), start + 90s, luck: 0).is_empty()
 }
 
 test "a machine is forgotten after a day of silence, though its swarm lives on" {
-  var tracker = Tracker(30)
+  var tracker = Tracker(30, 10)
   _ = tracker.announce("v1", machine(0, sequence: 9), start, luck: 0)
   _ = tracker.announce("v1", machine(1), start + 24h, luck: 0)
   tracker.sweep(start + 24h)
@@ -30,7 +30,7 @@ test "a machine is forgotten after a day of silence, though its swarm lives on" 
 }
 
 test "a machine that repeats its announcements after two days isn't counted again" {
-  var tracker = Tracker(30)
+  var tracker = Tracker(30, 10)
   for hour in 0..=48 {
     now = start + 1h * hour
     tracker.sweep(now)

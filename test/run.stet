@@ -67,7 +67,8 @@ fn roll_out(edit client: Client) {
   }
 
   report = client.ask("progress v0")
-  check(report == "progress v0 downloading=0 finished=5000 completed=5000 left=0\n", report)
+  counts = "downloading=0 finished=5000 completed=5000 left=0 stuck=0 lost=0"
+  check(report == "progress v0 {counts}\n", report)
 }
 
 fn fill_with_releases(edit client: Client) {

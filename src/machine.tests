@@ -1,0 +1,34 @@
+import ./samples { machine, start }
+
+fn joined(left: Int) -> Machine {
+  Machine { latest: machine(0, left: left), active_until: start + 90s, idle_since: start }
+}
+
+test "a download is stuck from exactly the idle limit, and lost from exactly the timeout" {
+  states =
+    [0s, 60s - 1us, 60s, 90s - 1us, 90s].map(elapsed => joined(1).state(start + elapsed, 60s))
+  expect states == [:moving, :moving, :stuck, :stuck, :lost]
+}
+
+test "a machine that lacks nothing is never stuck or lost" {
+  expect joined(0).state(start + 90s - 1us, 60s) == :finished
+  expect joined(0).state(start + 90s, 60s) == :retired
+}
+
+test "a replaced machine is in no state" {
+  replaced = Machine { ..joined(each(0, 1)), is_replaced: true }
+  expect replaced.state(start + each(0s, 90s), 60s) is none
+}
+
+fn restarts(earlier_left: Int, left: Int) -> Bool {
+  joined(earlier_left).is_idle_time_restarted_by(machine(0, "r2", left, sequence: 2))
+}
+
+test restarts {
+  500, 499 => true
+  500, 0   => true
+  0, 500   => true
+  500, 500 => false
+  500, 501 => false
+  0, 0     => false
+}
