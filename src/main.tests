@@ -214,6 +214,15 @@ test "a malformed request gets an error, and changes nothing" {
       "",
       "hello",
       "progress",
+      "machines",
+      "machines v1",
+      "machines v1 slow",
+      "machines v1 ALL",
+      "machines v1 only",
+      "machines v1 all a b",
+      "machines v1 all é",
+      "machines v1 all {"a".repeat(81)}",
+      "machines {"v".repeat(81)} all",
       "announce v1 a r1 7001 1",
       "announce v1 a r1 7001 1 500 more",
       "announce v1 a r1 0 1 500",

@@ -1,24 +1,43 @@
 // Reads requests and writes replies. Each is one datagram of text, as README.md describes.
 import addr { Addr, Endpoint }
 import codec
-import ./machine { Announcement, Name }
+import ./machine { Announcement, Name, State }
 import ./partners
+import ./reports { Status, Which }
 import ./swarm { Partner, Progress }
 import ./tokens { Tokens }
 import ./tracker { Tracker }
 
 const token_digits = 16
-const releases_per_page = 6  // Any more, and a reply could be fragmented.
+const max_reply_size = 1232  // Any more, and a reply could be fragmented.
+const releases_per_page = 6  // This many of the longest lines fit.
 
 type Request =
   | announce(release: Name, announcement: Announcement)
   | progress(release: Name)
   | releases(after: Text)
+  | machines(release: Name, which: Which, after: Text)
 
 // A machine gives only its port. The address is the datagram's, so it can't name another host.
 fn parse_endpoint(sender: Addr, port: Str) -> Endpoint? {
   number = try u16.of(try port.parse_digits(10))
   if number == 0 { none } else { Endpoint { address: sender, port: number } }
+}
+
+fn parse_which(word: Str) -> Which? {
+  match word {
+    "all" => :all
+    "unfinished" => :unfinished
+    else => :only(try State.from_name(word))
+  }
+}
+
+fn which_word(which: Which) -> Str {
+  match which {
+    :all => "all"
+    :unfinished => "unfinished"
+    :only(state) => state.name
+  }
 }
 
 fn parse_request(sender: Addr, bytes: [u8]) -> Request? {
@@ -37,6 +56,9 @@ fn parse_request(sender: Addr, bytes: [u8]) -> Request? {
     ["progress", release] => :progress(try Name.of(release))
     ["releases"] => :releases("")
     ["releases", after] => :releases(try Name.of(after))
+    ["machines", release, which] => :machines(try Name.of(release), try parse_which(which), "")
+    ["machines", release, which, after] =>
+      :machines(try Name.of(release), try parse_which(which), try Name.of(after))
     else => none
   }
 }
@@ -49,6 +71,27 @@ fn progress_line(release: Name, progress: Progress) -> Text {
   Progress { downloading, finished, completed, bytes_left, stuck, lost } = progress
   counts = "downloading={downloading} finished={finished} completed={completed}"
   "progress {release} {counts} left={bytes_left} stuck={stuck} lost={lost}\n"
+}
+
+fn machine_line(status: Status) -> Text {
+  Announcement { name, rack, endpoint, left, .. } = status.latest
+  "{name} {rack} {endpoint} {status.state.name} left={left} idle={status.idle.seconds()}\n"
+}
+
+// Writes as many of the items' lines as fit in a reply, and says whether that's all of them.
+fn page<T>(subject: Str, items: [T], line_for: fn(T) -> Text) -> Text {
+  (end, more) = ("{subject} end\n", "{subject} more\n")
+  var lines = ""
+  for at, item in items {
+    line = line_for(item)
+
+    // Only the last line can count on the shorter heading.
+    heading_size = if at == items.size - 1 { end.size } else { more.size }
+    if heading_size + lines.size + line.size > max_reply_size { return more + lines }
+    lines.add(line)
+  }
+
+  end + lines
 }
 
 fn releases_page(tracker: Tracker, after: Str, now: MonotonicTime) -> Text {
@@ -97,6 +140,10 @@ fn carry_out(edit tracker: Tracker, request: Request, now: MonotonicTime) -> Tex
     }
     :progress(release) => progress_line(release, tracker.progress(release, now))
     :releases(after) => releases_page(tracker, after, now)
+    :machines(release, which, after) => {
+      statuses = tracker.machines_after(release, which, after, now)
+      page("machines {release} {which_word(which)}", statuses, machine_line)
+    }
   }
 }
 

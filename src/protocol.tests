@@ -21,7 +21,7 @@ test "any bytes at all get a reply only if it's no larger" (bytes: List<u8>, has
 
 test "any words after a command get a reply" (words: List<Text>) {
   var server = Server()
-  command = each("announce", "announce v1 a r1", "progress", "releases")
+  command = each("announce", "announce v1 a r1", "progress", "releases", "machines v1 all")
   expect server.ask(:v4(1), "{command} {words.join(" ")}").ends_with("\n")
 }
 
@@ -56,6 +56,106 @@ test "the longest replies fit in the smallest IPv6 packet" {
   }
 
   expect server.ask(:v4(1), "releases").size <= 1232
+  page = server.ask(:v4(1), "machines {"0".repeat(80)} unfinished")
+  expect page.lines().size == 1 + 6 and page.size <= 1232
+}
+
+test "a page of releases fits when every number is at its largest" {
+  bytes_left = i128(Int.max_value()) * 5000
+  largest = Progress {
+    downloading: 5000,
+    finished: 5000,
+    completed: 10_000,
+    bytes_left,
+    stuck: 5000,
+    lost: 5000,
+  }
+
+  line = progress_line("v".repeat(80), largest)
+  expect "releases more\n".size + releases_per_page * line.size <= 1232
+}
+
+const localhost = Addr.v4(0x7f00_0001)
+
+// Sends a request from 127.0.0.1, when the tracker has been running for `elapsed`.
+fn Server.ask_at(edit self, elapsed: Duration, request: Str) -> Text {
+  @now = start + elapsed
+  @ask(localhost, request)
+}
+
+test "machines are listed in order of their names' bytes, for anyone who asks" {
+  var server = Server()
+  for i, name in ["~", "a10", "a9", "a", "B", "a!", "!"] {
+    _ = server.ask(localhost, "announce v {name} r 700{i} 1 5")
+  }
+
+  lines = server.ask(:v4(0x0a00_0001), "machines v all")
+  expect lines.lines()[1..].map(line => line.cut(' ').0) == ["!", "B", "a", "a!", "a10", "a9", "~"]
+}
+
+test "a page has as many machines as fit, and the next begins after any name" {
+  var server = Server()
+  for i in 0..100 {
+    _ = server.ask(localhost, "announce p m{i.zero_pad(3)} r {7000 + i} 1 5")
+  }
+
+  lines = List.filled_by(100, i => "m{i.zero_pad(3)} r 127.0.0.1:{7000 + i} moving left=5 idle=0\n")
+  first = server.ask(localhost, "machines p all")
+  expect first == "machines p all more\n{lines[..28].join("")}" and first.size == 1224
+  expect server.ask(localhost, "machines p all m027x")
+    == "machines p all more\n{lines[28..56].join("")}"
+  expect server.ask(localhost, "machines p all m071")
+    == "machines p all end\n{lines[72..].join("")}"
+  expect server.ask(localhost, "machines p all m099") == "machines p all end\n"
+  expect server.ask(localhost, "machines nope lost") == "machines nope lost end\n"
+}
+
+// Returns the heading of a page whose lines have these sizes, and its size.
+fn page_of(sizes: List<Int>) -> (Text, Int) {
+  reply = page("x", sizes, size => "\n".pad_start(size))
+  (copy reply.lines()[0], reply.size)
+}
+
+test page_of {
+  []             => ("x end", 6)
+  [1000, 226]    => ("x end", 1232)
+  [1000, 227]    => ("x more", 1007)
+  [1000, 225, 1] => ("x end", 1232)
+  [1000, 225, 2] => ("x more", 1232)
+  [1000, 226, 1] => ("x more", 1007)
+  [1000, 300, 1] => ("x more", 1007)
+}
+
+type Newcomer = Int where 0 <= it < 60
+data Change { id: Newcomer, left: Few, pause_in_minutes: Few }
+
+test "paging shows each unfinished machine once, whoever else comes or goes" (
+  changes: List<Change>,
+) {
+  var server = Server()
+  steady = List.filled_by(30, i => "m{(2 * i).zero_pad(2)}".pad_end(80, '-'))
+  var seen = List<Text>(), turn = 0
+  loop {
+    // These are never forgotten. They're lost for every other page, and otherwise moving or stuck.
+    for i, name in steady {
+      _ = server.ask(localhost, "announce v {name} r {7000 + i} 1 5")
+    }
+
+    server.now += 90s * (turn % 2)
+    reply = server.ask(localhost, "machines v unfinished {seen.last() else ""}")
+    for line in reply.lines()[1..] { seen.push(line.cut(' ').0) }
+    if reply.starts_with("machines v unfinished end") { break }
+
+    // Others join, finish, go silent and take each other's ports, on both sides of the cursor.
+    turn += 1
+    for Change { id, left, pause_in_minutes } in changes {
+      server.now += 1m * pause_in_minutes
+      name = "m{((id + turn) % 60).zero_pad(2)}".pad_end(80, '+')
+      _ = server.ask(localhost, "announce v {name} r {8000 + id % 7} {turn} {left}")
+    }
+  }
+
+  for name in steady { expect seen.count(each => each == name) == 1 }
 }
 
 // The rest is a model of the rules in README.md and NOTES.md, which shares no code with the
@@ -270,6 +370,26 @@ fn Model.check_progress(edit self, edit server: Server) {
   expect page == "releases end\n{@swarms.keys().sorted().map(each => @progress(each)).join("")}"
 }
 
+fn Model.machine_line(self, known: Known) -> Text {
+  Report { id, rack, left, .. } = known.report
+  idle = known.idle(@now).micros() / 1_000_000
+  "m{id} r{rack} 10.0.0.{known.host}:7000 {@state(known)} left={left} idle={idle}\n"
+}
+
+// These swarms are small enough for one page.
+fn Model.check_machines(edit self, edit server: Server, release: Int, which: Str, last: Str) {
+  reply = @ask(edit server, 0, "machines v{release} {which} {last}")
+  lines = @reported(release)
+    .filter(
+      each => which == "all"
+        or which == @state(each)
+        or (which == "unfinished" and each.report.left > 0)
+    )
+    .filter(each => "m{each.report.id}" > last)
+    .map(each => @machine_line(each))
+  expect reply == "machines v{release} {which} end\n{lines.sorted().join("")}"
+}
+
 fn Model.check_step(edit self, edit server: Server, step: Step) {
   match step {
     :report(release, report) => @check_report(edit server, release, report)
@@ -289,6 +409,13 @@ fn Model.check_step(edit self, edit server: Server, step: Step) {
   }
 
   @check_progress(edit server)
+  for release in 0..3 {
+    for which in ["all", "unfinished", "moving", "stuck", "lost", "finished", "retired"] {
+      @check_machines(edit server, release, which, "")
+    }
+
+    @check_machines(edit server, release, "all", "m11")
+  }
 }
 
 test "every reply agrees with the model" (

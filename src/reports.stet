@@ -1,6 +1,11 @@
 // What reports say about the machines that a swarm remembers. They all go by `Machine.state`, so
 // that they agree.
-import ./machine { Machine }
+import ./machine { Announcement, Machine, State }
+
+pub type Which = all | unfinished | only(State)
+
+// One machine, as a report shows it.
+pub data Status { latest: Announcement, state: State, idle: Duration }
 
 // How many machines are in each state.
 pub data Tally {
@@ -28,4 +33,30 @@ pub fn tally(machines: [Machine], now: MonotonicTime, max_idle: Duration) -> Tal
   }
 
   total
+}
+
+fn Which.includes(self, state: State) -> Bool {
+  match self {
+    :all => true
+    :unfinished => state is :moving | :stuck | :lost
+    :only(wanted) => state == wanted
+  }
+}
+
+// Returns the wanted machines whose names sort after `cursor`, in order of name.
+pub fn statuses(
+  machines: [Machine],
+  which: Which,
+  cursor: Str,
+  now: MonotonicTime,
+  max_idle: Duration,
+) -> List<Status> {
+  var found = machines.filter_map(each => {
+    state = try each.state(now, max_idle)
+    if not which.includes(state) or each.latest.name <= cursor { return none }
+    Status { latest: each.latest, state, idle: now - each.idle_since }
+  })
+
+  found.sort_by(status => status.latest.name[..])
+  found
 }

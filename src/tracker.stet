@@ -1,5 +1,6 @@
 // All that the tracker remembers: a swarm for every release.
 import ./machine { Announcement, Machine, Name }
+import ./reports { Status, Which }
 import ./rules
 import ./swarm { Partner, Progress, Refusal, Swarm }
 
@@ -179,6 +180,17 @@ pub fn Tracker.progress(self, release: Name, now: MonotonicTime) -> Progress {
   claim result.completed == @counted(release).size
 
   @swarms.get(release)?.progress(now, @max_idle()) else Progress {}
+}
+
+pub fn Tracker.machines_after(
+  self,
+  release: Name,
+  which: Which,
+  cursor: Str,
+  now: MonotonicTime,
+) -> List<Status> {
+  found = @swarms.get(release) else return []
+  reports.statuses(found.machines, which, cursor, now, @max_idle())
 }
 
 // Returns the releases whose names sort after `cursor`, in order.
