@@ -179,6 +179,27 @@ test "every swarm's progress is listed, a page at a time" {
   })
 }
 
+test "reports that are asked for while machines announce list each machine in one state" {
+  with_server(() => {
+    for i in 0..3 { _ = send("{i}", "announce v1 m{i} r1 700{i} 1 500") }
+    replies = simulate(only: [], () => {
+      tasks.map_index(5, i => {
+        send("{i}", match i {
+          3 => "machines v1 all"
+          4 => "racks v1"
+          else => "announce v1 m{i} r1 700{i} 2 0"
+        })
+      })
+    })
+
+    expect replies[3].lines()[1..].map(line => line.cut(' ').0) == ["m0", "m1", "m2"]
+    expect [0, 1, 2, 3].any(moving => {
+      counts = "moving={moving} stuck=0 lost=0 finished={3 - moving} retired=0"
+      replies[4] == "racks v1 end\nr1 {counts} left={500 * moving}\n"
+    })
+  })
+}
+
 test "a release is forgotten after a day of silence" {
   with_server(() => {
     _ = send("a", "announce v1 a r1 7001 1 500")
@@ -223,6 +244,10 @@ test "a malformed request gets an error, and changes nothing" {
       "machines v1 all é",
       "machines v1 all {"a".repeat(81)}",
       "machines {"v".repeat(81)} all",
+      "racks",
+      "racks v1 a b",
+      "racks v1 é",
+      "racks {"v".repeat(81)}",
       "announce v1 a r1 7001 1",
       "announce v1 a r1 7001 1 500 more",
       "announce v1 a r1 0 1 500",
@@ -247,6 +272,10 @@ test "without a valid token, a request does nothing and gets no more bytes than 
   with_server(() => {
     expect send_raw("a", "{no_token} announce v1 a r1 7001 1 500") == "token {get_token("a")}\n"
     expect send("a", "progress v1").contains("downloading=0")
+    for report in ["machines v all", "racks v"] {
+      expect send_raw("a", "{no_token} {report}") == "token {get_token("a")}\n"
+    }
+
     expect send_raw("a", "{no_token} 123456").size == 23
     expect send_raw("a", "{no_token} 12345") == ""
   })

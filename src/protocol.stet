@@ -3,7 +3,7 @@ import addr { Addr, Endpoint }
 import codec
 import ./machine { Announcement, Name, State }
 import ./partners
-import ./reports { Status, Which }
+import ./reports { Rack, Status, Tally, Which }
 import ./swarm { Partner, Progress }
 import ./tokens { Tokens }
 import ./tracker { Tracker }
@@ -17,6 +17,7 @@ type Request =
   | progress(release: Name)
   | releases(after: Text)
   | machines(release: Name, which: Which, after: Text)
+  | racks(release: Name, after: Text)
 
 // A machine gives only its port. The address is the datagram's, so it can't name another host.
 fn parse_endpoint(sender: Addr, port: Str) -> Endpoint? {
@@ -59,6 +60,8 @@ fn parse_request(sender: Addr, bytes: [u8]) -> Request? {
     ["machines", release, which] => :machines(try Name.of(release), try parse_which(which), "")
     ["machines", release, which, after] =>
       :machines(try Name.of(release), try parse_which(which), try Name.of(after))
+    ["racks", release] => :racks(try Name.of(release), "")
+    ["racks", release, after] => :racks(try Name.of(release), try Name.of(after))
     else => none
   }
 }
@@ -76,6 +79,12 @@ fn progress_line(release: Name, progress: Progress) -> Text {
 fn machine_line(status: Status) -> Text {
   Announcement { name, rack, endpoint, left, .. } = status.latest
   "{name} {rack} {endpoint} {status.state.name} left={left} idle={status.idle.seconds()}\n"
+}
+
+fn rack_line(rack: Rack) -> Text {
+  Tally { moving, stuck, lost, finished, retired, bytes_left } = rack.tally
+  counts = "moving={moving} stuck={stuck} lost={lost} finished={finished} retired={retired}"
+  "{rack.name} {counts} left={bytes_left}\n"
 }
 
 // Writes as many of the items' lines as fit in a reply, and says whether that's all of them.
@@ -144,6 +153,8 @@ fn carry_out(edit tracker: Tracker, request: Request, now: MonotonicTime) -> Tex
       statuses = tracker.machines_after(release, which, after, now)
       page("machines {release} {which_word(which)}", statuses, machine_line)
     }
+    :racks(release, after) =>
+      page("racks {release}", tracker.racks_after(release, after, now), rack_line)
   }
 }
 

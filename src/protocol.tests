@@ -21,7 +21,7 @@ test "any bytes at all get a reply only if it's no larger" (bytes: List<u8>, has
 
 test "any words after a command get a reply" (words: List<Text>) {
   var server = Server()
-  command = each("announce", "announce v1 a r1", "progress", "releases", "machines v1 all")
+  command = each("announce", "announce v1 a r1", "progress", "releases", "machines v1 all", "racks")
   expect server.ask(:v4(1), "{command} {words.join(" ")}").ends_with("\n")
 }
 
@@ -108,6 +108,92 @@ test "a page has as many machines as fit, and the next begins after any name" {
     == "machines p all end\n{lines[72..].join("")}"
   expect server.ask(localhost, "machines p all m099") == "machines p all end\n"
   expect server.ask(localhost, "machines nope lost") == "machines nope lost end\n"
+}
+
+test "racks come a page at a time, and what they lack adds up exactly" {
+  var server = Server()
+  for i in 0..60 {
+    rack = "r{(i % 20).zero_pad(2)}"
+    _ = server.ask(localhost, "announce v m{i} {rack} {7000 + i} 1 {Int.max_value()}")
+  }
+
+  counts = "moving=3 stuck=0 lost=0 finished=0 retired=0 left=27670116110564327421"
+  lines = List.filled_by(20, i => "r{i.zero_pad(2)} {counts}\n")
+  expect server.ask(localhost, "racks v") == "racks v more\n{lines[..16].join("")}"
+  expect server.ask(localhost, "racks v r15") == "racks v end\n{lines[16..].join("")}"
+  expect server.ask(localhost, "racks nope") == "racks nope end\n"
+}
+
+test "a replaced machine is in no report until it announces again, and keeps its idle time" {
+  var server = Server()
+  _ = server.ask_at(0s, "announce v a r1 7001 1 500")
+  _ = server.ask_at(100s, "announce v b r2 7001 1 0")
+  _ = server.ask_at(100s, "announce v b r2 7002 2 0")
+  expect server.ask_at(100s, "machines v unfinished") == "machines v unfinished end\n"
+  expect server.ask_at(100s, "racks v")
+    == "racks v end\nr2 moving=0 stuck=0 lost=0 finished=1 retired=0 left=0\n"
+
+  _ = server.ask_at(300s, "announce v a r1 7001 2 500")
+  expect server.ask_at(300s, "machines v unfinished")
+    == "machines v unfinished end\na r1 127.0.0.1:7001 stuck left=500 idle=300\n"
+}
+
+test "a rollout is followed through every state" {
+  var server = Server { tracker: Tracker(10, stuck_after: 4), tokens: Tokens(start) }
+  for joiner in ["builder r1 7001 1 0", "a r1 7002 1 500", "b r2 7003 1 500", "c r2 7004 1 500"] {
+    _ = server.ask_at(0s, "announce v {joiner}")
+  }
+
+  expect server.ask_at(0s, "machines v all") == """
+    machines v all end
+    a r1 127.0.0.1:7002 moving left=500 idle=0
+    b r2 127.0.0.1:7003 moving left=500 idle=0
+    builder r1 127.0.0.1:7001 finished left=0 idle=0
+    c r2 127.0.0.1:7004 moving left=500 idle=0
+
+    """
+
+  _ = server.ask_at(20s, "announce v a r1 7002 2 200")
+  _ = server.ask_at(20s, "announce v b r2 7003 1 500")
+  expect server.ask_at(39.9s, "machines v unfinished") == """
+    machines v unfinished end
+    a r1 127.0.0.1:7002 moving left=200 idle=19
+    b r2 127.0.0.1:7003 moving left=500 idle=39
+    c r2 127.0.0.1:7004 lost left=500 idle=39
+
+    """
+
+  progress = "progress v downloading=2 finished=0 completed=0 left=700 stuck=1 lost=1\n"
+  expect server.ask_at(40s, "progress v") == progress
+  expect server.ask_at(40s, "releases") == "releases end\n{progress}"
+  r1 = "r1 moving=1 stuck=0 lost=0 finished=0 retired=1 left=200\n"
+  r2 = "r2 moving=0 stuck=1 lost=1 finished=0 retired=0 left=500\n"
+  expect server.ask_at(40s, "racks v r1") == "racks v end\n{r2}"
+  expect server.ask_at(40s, "racks v") == "racks v end\n{r1}{r2}"
+
+  expect server.ask_at(45s, "announce v b r2 7003 0 100") == "stale v 0 1\n"
+  _ = server.ask_at(45s, "announce v b r2 7003 2 600")
+  _ = server.ask_at(45s, "announce v c r3 7004 2 500")
+  expect server.ask_at(45s, "machines v stuck") == """
+    machines v stuck end
+    b r2 127.0.0.1:7003 stuck left=600 idle=45
+    c r3 127.0.0.1:7004 stuck left=500 idle=45
+
+    """
+
+  _ = server.ask_at(46s, "announce v b r2 7003 3 599")
+  _ = server.ask_at(46s, "announce v builder r1 7001 2 50")
+  _ = server.ask_at(46s, "announce v c2 r3 7004 1 0")
+  expect server.ask_at(46s, "progress v")
+    == "progress v downloading=3 finished=1 completed=0 left=849 stuck=0 lost=0\n"
+  expect server.ask_at(46s, "machines v all") == """
+    machines v all end
+    a r1 127.0.0.1:7002 moving left=200 idle=26
+    b r2 127.0.0.1:7003 moving left=599 idle=0
+    builder r1 127.0.0.1:7001 moving left=50 idle=0
+    c2 r3 127.0.0.1:7004 finished left=0 idle=0
+
+    """
 }
 
 // Returns the heading of a page whose lines have these sizes, and its size.
@@ -390,6 +476,20 @@ fn Model.check_machines(edit self, edit server: Server, release: Int, which: Str
   expect reply == "machines v{release} {which} end\n{lines.sorted().join("")}"
 }
 
+fn Model.check_racks(edit self, edit server: Server, release: Int, last: Str) {
+  reply = @ask(edit server, 0, "racks v{release} {last}")
+  var expected = "racks v{release} end\n"
+  for rack in 0..3 {
+    members = @reported(release).filter(each => each.report.rack == rack)
+    if members.is_empty() or "r{rack}" <= last { continue }
+    counts = @counts(members, ["moving", "stuck", "lost", "finished", "retired"])
+    left = members.filter(each => @now < each.silent_at).sum(each => Int(each.report.left))
+    expected.add("r{rack} {counts} left={left}\n")
+  }
+
+  expect reply == expected
+}
+
 fn Model.check_step(edit self, edit server: Server, step: Step) {
   match step {
     :report(release, report) => @check_report(edit server, release, report)
@@ -415,6 +515,7 @@ fn Model.check_step(edit self, edit server: Server, step: Step) {
     }
 
     @check_machines(edit server, release, "all", "m11")
+    for last in ["", "r0"] { @check_racks(edit server, release, last) }
   }
 }
 

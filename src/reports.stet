@@ -1,6 +1,6 @@
 // What reports say about the machines that a swarm remembers. They all go by `Machine.state`, so
 // that they agree.
-import ./machine { Announcement, Machine, State }
+import ./machine { Announcement, Machine, Name, State }
 
 pub type Which = all | unfinished | only(State)
 
@@ -16,6 +16,8 @@ pub data Tally {
   retired: Int = 0,
   bytes_left: i128 = 0,  // what the active ones lack between them
 }
+
+pub data Rack { name: Name, tally: Tally }
 
 pub fn tally(machines: [Machine], now: MonotonicTime, max_idle: Duration) -> Tally {
   var total = Tally {}
@@ -58,5 +60,20 @@ pub fn statuses(
   })
 
   found.sort_by(status => status.latest.name[..])
+  found
+}
+
+// Returns the racks that have a machine in some state and sort after `cursor`, in order of name.
+pub fn racks(
+  machines: [Machine],
+  cursor: Str,
+  now: MonotonicTime,
+  max_idle: Duration,
+) -> List<Rack> {
+  var found = machines
+    .filter(each => not each.is_replaced and each.latest.rack > cursor)
+    .group_by(each => each.latest.rack)
+    .map((name, members) => Rack { name, tally: tally(members, now, max_idle) })
+  found.sort_by(rack => rack.name[..])
   found
 }

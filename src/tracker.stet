@@ -1,6 +1,6 @@
 // All that the tracker remembers: a swarm for every release.
 import ./machine { Announcement, Machine, Name }
-import ./reports { Status, Which }
+import ./reports { Rack, Status, Which }
 import ./rules
 import ./swarm { Partner, Progress, Refusal, Swarm }
 
@@ -191,6 +191,11 @@ pub fn Tracker.machines_after(
 ) -> List<Status> {
   found = @swarms.get(release) else return []
   reports.statuses(found.machines, which, cursor, now, @max_idle())
+}
+
+pub fn Tracker.racks_after(self, release: Name, cursor: Str, now: MonotonicTime) -> List<Rack> {
+  found = @swarms.get(release) else return []
+  reports.racks(found.machines, cursor, now, @max_idle())
 }
 
 // Returns the releases whose names sort after `cursor`, in order.
