@@ -71,8 +71,43 @@ fn roll_out(edit client: Client) {
   check(report == "progress v0 {counts}\n", report)
 }
 
+// Returns the lines of every page.
+fn Client.read_pages(edit self, request: Str) -> List<Text> {
+  var lines = List<Text>()
+  loop {
+    page = @ask("{request} {(lines.last() else "").cut(' ').0}")
+    check(page.size <= 1232, page)
+    for line in page.lines()[1..] { lines.push(line) }
+    if page.starts_with("{request} end\n") { return lines }
+    check(page.starts_with("{request} more\n") and page.lines().size > 1, page)
+  }
+}
+
+// These are the largest reports: the names of machines and racks are as long as they can be, and
+// every machine has a rack to itself.
+fn page_through_reports(edit client: Client) {
+  release = "v1"
+  most = Int.max_value()
+  names = List.filled_by(machine_count, number => "{number}".pad_start(80, '_'))
+  for at, name in names {
+    _ = client.ask("announce {release} {name} {name} {1000 + at} 1 {most}")
+  }
+
+  machines = client.read_pages("machines {release} unfinished")
+  racks = client.read_pages("racks {release}")
+  check(machines.size == machine_count and racks.size == machine_count, "too many or too few")
+  for at, name in names.sorted() {
+    port = 1000 + (name.trim_chars("_").to_int() else panic("bad name: {name}"))
+    check(
+      machines[at].starts_with("{name} {name} 127.0.0.1:{port} moving left={most} "),
+      machines[at],
+    )
+    check(racks[at] == "{name} moving=1 stuck=0 lost=0 finished=0 retired=0 left={most}", racks[at])
+  }
+}
+
 fn fill_with_releases(edit client: Client) {
-  for number in 1..release_count { _ = client.announce("v{number}", 0, sequence: 1, left: 1) }
+  for number in 2..release_count { _ = client.announce("v{number}", 0, sequence: 1, left: 1) }
   refusal = client.announce("extra", 0, sequence: 1, left: 1)
   check(refusal == "full extra 1\n", refusal)
 
@@ -103,6 +138,7 @@ fn main() {
   var client = Client { socket }
   send_odd_datagrams(edit client)
   roll_out(edit client)
+  page_through_reports(edit client)
   fill_with_releases(edit client)
   if exec.stop(server, :term, 10s) is not :exited(0) { panic("the tracker didn't stop cleanly") }
 }
