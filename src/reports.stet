@@ -1,6 +1,7 @@
 // What reports say about the machines that a swarm remembers. They all go by `Machine.state`, so
 // that they agree.
 import ./machine { Announcement, Machine, Name, State }
+import ./rules
 
 pub type Which = all | unfinished | only(State)
 
@@ -20,8 +21,12 @@ pub data Tally {
 pub data Rack { name: Name, tally: Tally }
 
 pub fn tally(machines: [Machine], now: MonotonicTime, max_idle: Duration) -> Tally {
+  claim rules.is_tally(result, machines, now, max_idle)
+
   var total = Tally {}
-  for each in machines {
+  for at, each in machines {
+    invariant rules.is_tally(total, machines[..at], now, max_idle)
+
     state = each.state(now, max_idle) else continue
     match state {
       :moving => total.moving += 1
@@ -53,6 +58,9 @@ pub fn statuses(
   now: MonotonicTime,
   max_idle: Duration,
 ) -> List<Status> {
+  proved require machines.all_distinct(each => each.latest.name)
+  claim rules.lists_machines(result, machines, which, cursor, now, max_idle)
+
   var found = machines.filter_map(each => {
     state = try each.state(now, max_idle)
     if not which.includes(state) or each.latest.name <= cursor { return none }
@@ -70,10 +78,36 @@ pub fn racks(
   now: MonotonicTime,
   max_idle: Duration,
 ) -> List<Rack> {
-  var found = machines
+  claim rules.lists_racks(result, machines, cursor, now, max_idle)
+
+  groups = machines
     .filter(each => not each.is_replaced and each.latest.rack > cursor)
     .group_by(each => each.latest.rack)
-    .map((name, members) => Rack { name, tally: tally(members, now, max_idle) })
+  prove every name, _ in groups { name > cursor }
+  prove every name, members in groups {
+    members == machines.filter(each => each.latest.rack == name and not each.is_replaced)
+  } by {
+    rack_is_whole(machines, cursor, name)
+  }
+
+  var found = groups.map((name, members) => Rack { name, tally: tally(members, now, max_idle) })
+  prove every rack in found {
+    groups.has(rack.name) and rules.is_tally(rack.tally, groups[rack.name], now, max_idle)
+  }
+
   found.sort_by(rack => rack.name[..])
+  prove every rack in found {
+    groups.has(rack.name) and rules.is_tally(rack.tally, groups[rack.name], now, max_idle)
+  }
+
   found
+}
+
+// A cursor leaves out none of the machines in a rack that's after it.
+proof fn rack_is_whole(machines: [Machine], cursor: Str, name: Name) {
+  require name > cursor
+  claim machines
+      .filter(each => not each.is_replaced and each.latest.rack > cursor)
+      .filter(each => each.latest.rack == name)
+    == machines.filter(each => each.latest.rack == name and not each.is_replaced)
 }

@@ -1,7 +1,8 @@
 // The words that the claims use. `machines` is always what a swarm remembers.
 //
 // Some of this repeats the code, or its numbers, on purpose, so that one slip can't change both.
-import ./machine { Announcement, Machine, Name }
+import ./machine { Announcement, Machine, Name, State }
+import ./reports { Rack, Status, Tally, Which }
 import ./swarm { Partner, Progress }
 
 // What "useful" means.
@@ -215,9 +216,144 @@ pub spec fn has_counted(
   }
 }
 
-pub spec fn is_summary(progress: Progress, machines: [Machine], now: MonotonicTime) -> Bool {
-  active = machines.filter(each => now < each.active_until)
+// Only the announcer's idle time can restart, and only if it's new, has got further or has begun
+// another download.
+pub spec fn has_timed_idleness(
+  announcement: Announcement,
+  before: [Machine],
+  after: [Machine],
+  now: MonotonicTime,
+) -> Bool {
+  every each in after {
+    if before.any(earlier => earlier.latest.name == each.latest.name) {
+      any earlier in before {
+        earlier.latest.name == each.latest.name
+          and each.idle_since
+            == if restarts(announcement, earlier) { now } else { earlier.idle_since }
+      }
+    } else {
+      each.idle_since == now
+    }
+  }
+}
+
+spec fn restarts(announcement: Announcement, earlier: Machine) -> Bool {
+  announcement.name == earlier.latest.name
+    and (announcement.left < earlier.latest.left
+      or (announcement.left > 0 and earlier.latest.left == 0))
+}
+
+pub spec fn is_in_state(
+  each: Machine,
+  state: State,
+  now: MonotonicTime,
+  max_idle: Duration,
+) -> Bool {
+  is_active = now < each.active_until
+  lacks_something = each.latest.left > 0
+  not each.is_replaced and match state {
+    :finished => is_active and not lacks_something
+    :retired => not is_active and not lacks_something
+    :lost => not is_active and lacks_something
+    :stuck => is_active and lacks_something and now - each.idle_since >= max_idle
+    :moving => is_active and lacks_something and now - each.idle_since < max_idle
+  }
+}
+
+pub spec fn is_summary(
+  progress: Progress,
+  machines: [Machine],
+  now: MonotonicTime,
+  max_idle: Duration,
+) -> Bool {
+  active = machines.filter(each => now < each.active_until and not each.is_replaced)
   progress.downloading == active.count(each => each.latest.left > 0)
     and progress.finished == active.count(each => each.latest.left == 0)
     and progress.bytes_left == active.sum(each => each.latest.left)
+    and progress.stuck == machines.count(each => is_in_state(each, :stuck, now, max_idle))
+    and progress.lost == machines.count(each => is_in_state(each, :lost, now, max_idle))
+}
+
+pub spec fn is_tally(
+  tally: Tally,
+  machines: [Machine],
+  now: MonotonicTime,
+  max_idle: Duration,
+) -> Bool {
+  tally.moving == machines.count(each => is_in_state(each, :moving, now, max_idle))
+    and tally.stuck == machines.count(each => is_in_state(each, :stuck, now, max_idle))
+    and tally.lost == machines.count(each => is_in_state(each, :lost, now, max_idle))
+    and tally.finished == machines.count(each => is_in_state(each, :finished, now, max_idle))
+    and tally.retired == machines.count(each => is_in_state(each, :retired, now, max_idle))
+    and tally.bytes_left
+      == machines.sum(each => if now < each.active_until and not each.is_replaced {
+        each.latest.left
+      } else {
+        0
+      })
+}
+
+pub spec fn is_wanted(each: Machine, which: Which, now: MonotonicTime, max_idle: Duration) -> Bool {
+  match which {
+    :all => not each.is_replaced
+    :unfinished => not each.is_replaced and each.latest.left > 0
+    :only(state) => is_in_state(each, state, now, max_idle)
+  }
+}
+
+// The list has each wanted machine after the cursor once, in order of name, and no other.
+pub spec fn lists_machines(
+  list: [Status],
+  machines: [Machine],
+  which: Which,
+  cursor: Str,
+  now: MonotonicTime,
+  max_idle: Duration,
+) -> Bool {
+  is_true = every status in list {
+    status.latest.name > cursor and any each in machines {
+      status.latest == each.latest
+        and status.idle == now - each.idle_since
+        and is_in_state(each, status.state, now, max_idle)
+        and is_wanted(each, which, now, max_idle)
+    }
+  }
+
+  is_complete = every each in machines {
+    if is_wanted(each, which, now, max_idle) and each.latest.name > cursor {
+      any status in list { status.latest == each.latest }
+    }
+  }
+
+  is_in_order = every later in 0..list.size {
+    every earlier in 0..later { list[earlier].latest.name < list[later].latest.name }
+  }
+
+  is_true and is_complete and is_in_order
+}
+
+// The same for the racks that have a machine in some state.
+pub spec fn lists_racks(
+  list: [Rack],
+  machines: [Machine],
+  cursor: Str,
+  now: MonotonicTime,
+  max_idle: Duration,
+) -> Bool {
+  is_true = every rack in list {
+    members = machines.filter(each => each.latest.rack == rack.name and not each.is_replaced)
+    rack.name > cursor and members.size > 0 and is_tally(rack.tally, members, now, max_idle)
+  }
+
+  is_complete = every each in machines {
+    if not each.is_replaced and each.latest.rack > cursor {
+      any rack in list { rack.name == each.latest.rack }
+    }
+  }
+
+  is_in_order = every later in 0..list.size {
+    every earlier in 0..later { list[earlier].name < list[later].name }
+  }
+
+  is_true and is_complete and is_in_order
 }

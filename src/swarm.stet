@@ -96,6 +96,10 @@ fn Swarm.record(edit self, announcement: Announcement, now: MonotonicTime) {
     rules.has_counted(announcement, old @machines, old @counted, @counted)
   }
 
+  claim if succeeds {
+    rules.has_timed_idleness(announcement, old @machines, @machines, now)
+  }
+
   claim every each in @machines { rules.has_kept_turn(each, old @machines) }
 
   // The useful peers are the same as before.
@@ -196,6 +200,10 @@ pub fn Swarm.announce(
     rules.has_counted(announcement, old @machines, old @counted, @counted)
   }
 
+  claim if succeeds {
+    rules.has_timed_idleness(announcement, old @machines, @machines, now)
+  }
+
   // A repeat counts for nothing.
   claim if (old @machines).any(each => each.latest == announcement) { @counted == old @counted }
 
@@ -221,7 +229,17 @@ pub fn Swarm.announce(
 }
 
 pub fn Swarm.progress(self, now: MonotonicTime, max_idle: Duration) -> Progress {
+  claim rules.is_summary(result, @machines, now, max_idle)
+  claim result.completed == @counted.size
+
   Tally { moving, stuck, lost, finished, bytes_left, .. } = reports.tally(@machines, now, max_idle)
+  spec active = @machines.filter(each => now < each.active_until and not each.is_replaced)
+  prove moving + stuck == @machines.count(
+    each => now < each.active_until and not each.is_replaced and each.latest.left > 0
+  )
+  prove moving + stuck == active.count(each => each.latest.left > 0)
+  prove finished == active.count(each => each.latest.left == 0)
+  prove bytes_left == active.sum(each => each.latest.left)
   completed = @counted.size
   Progress { downloading: moving + stuck, finished, completed, bytes_left, stuck, lost }
 }

@@ -38,6 +38,8 @@ spec fn Tracker.counted(self, release: Name) -> [Name] {
   if @swarms.get(release) is some(found) { found.counted } else { [] }
 }
 
+spec fn Tracker.stuck_time(self) -> Duration { Duration.from_seconds(@stuck_after * @interval) }
+
 spec fn Tracker.is_full(self, now: MonotonicTime) -> Bool {
   @swarms.size == @limits.max_releases and every _, each in @swarms { now < each.active_until }
 }
@@ -148,6 +150,10 @@ pub fn Tracker.announce(
     rules.has_counted(announcement, before, (old self).counted(release), @counted(release))
   }
 
+  claim if succeeds {
+    rules.has_timed_idleness(announcement, before, @machines(release), now)
+  }
+
   claim if before.any(each => each.latest == announcement) {
     @counted(release) == (old self).counted(release)
   }
@@ -176,7 +182,7 @@ pub fn Tracker.announce(
 
 // A release that nobody has announced has an empty swarm.
 pub fn Tracker.progress(self, release: Name, now: MonotonicTime) -> Progress {
-  claim rules.is_summary(result, @machines(release), now)
+  claim rules.is_summary(result, @machines(release), now, @stuck_time())
   claim result.completed == @counted(release).size
 
   @swarms.get(release)?.progress(now, @max_idle()) else Progress {}
@@ -189,11 +195,15 @@ pub fn Tracker.machines_after(
   cursor: Str,
   now: MonotonicTime,
 ) -> List<Status> {
+  claim rules.lists_machines(result, @machines(release), which, cursor, now, @stuck_time())
+
   found = @swarms.get(release) else return []
   reports.statuses(found.machines, which, cursor, now, @max_idle())
 }
 
 pub fn Tracker.racks_after(self, release: Name, cursor: Str, now: MonotonicTime) -> List<Rack> {
+  claim rules.lists_racks(result, @machines(release), cursor, now, @stuck_time())
+
   found = @swarms.get(release) else return []
   reports.racks(found.machines, cursor, now, @max_idle())
 }
