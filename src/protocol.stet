@@ -89,6 +89,9 @@ fn rack_line(rack: Rack) -> Text {
 
 // Writes as many of the items' lines as fit in a reply, and says whether that's all of them.
 fn page<T>(subject: Str, items: [T], line_for: fn(T) -> Text) -> Text {
+  proved require subject.size + " more\n".size <= 1232
+  claim result.size <= 1232
+
   (end, more) = ("{subject} end\n", "{subject} more\n")
   var lines = ""
   for at, item in items {
@@ -132,6 +135,13 @@ fn carry_out(edit tracker: Tracker, request: Request, now: MonotonicTime) -> Tex
   claim Tracker.sweep called
   claim before Tracker.sweep(_, time) { time == now }
   claim before Tracker.progress(_, _, time) { time == now }
+
+  // After a report, every machine is just as it was, with its turn and its times.
+  claim if request is not :announce(_, _) {
+    every release: Name {
+      every each in tracker.machines(release) { (old tracker).machines(release).has(each) }
+    }
+  }
 
   tracker.sweep(now)
   match request {

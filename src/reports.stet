@@ -61,12 +61,15 @@ pub fn statuses(
   proved require machines.all_distinct(each => each.latest.name)
   claim rules.lists_machines(result, machines, which, cursor, now, max_idle)
 
+  claim if which == :all and cursor == "" { rules.has_same_counts(result, machines, now, max_idle) }
+
   var found = machines.filter_map(each => {
     state = try each.state(now, max_idle)
     if not which.includes(state) or each.latest.name <= cursor { return none }
     Status { latest: each.latest, state, idle: now - each.idle_since }
   })
 
+  prove if which == :all and cursor == "" { rules.has_same_counts(found, machines, now, max_idle) }
   found.sort_by(status => status.latest.name[..])
   found
 }

@@ -274,6 +274,10 @@ pub spec fn is_summary(
     and progress.lost == machines.count(each => is_in_state(each, :lost, now, max_idle))
 }
 
+pub spec fn active_left(each: Machine, now: MonotonicTime) -> Int {
+  if now < each.active_until and not each.is_replaced { each.latest.left } else { 0 }
+}
+
 pub spec fn is_tally(
   tally: Tally,
   machines: [Machine],
@@ -285,12 +289,7 @@ pub spec fn is_tally(
     and tally.lost == machines.count(each => is_in_state(each, :lost, now, max_idle))
     and tally.finished == machines.count(each => is_in_state(each, :finished, now, max_idle))
     and tally.retired == machines.count(each => is_in_state(each, :retired, now, max_idle))
-    and tally.bytes_left
-      == machines.sum(each => if now < each.active_until and not each.is_replaced {
-        each.latest.left
-      } else {
-        0
-      })
+    and tally.bytes_left == machines.sum(each => active_left(each, now))
 }
 
 pub spec fn is_wanted(each: Machine, which: Which, now: MonotonicTime, max_idle: Duration) -> Bool {
@@ -356,4 +355,29 @@ pub spec fn lists_racks(
   }
 
   is_true and is_complete and is_in_order
+}
+
+pub spec fn count_in(tally: Tally, state: State) -> Int {
+  match state {
+    :moving => tally.moving
+    :stuck => tally.stuck
+    :lost => tally.lost
+    :finished => tally.finished
+    :retired => tally.retired
+  }
+}
+
+pub spec fn listed_in(list: [Status], state: State) -> Int {
+  list.count(status => status.state == state)
+}
+
+pub spec fn has_same_counts(
+  list: [Status],
+  machines: [Machine],
+  now: MonotonicTime,
+  max_idle: Duration,
+) -> Bool {
+  every state: State {
+    listed_in(list, state) == machines.count(each => is_in_state(each, state, now, max_idle))
+  }
 }

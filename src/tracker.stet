@@ -1,5 +1,6 @@
 // All that the tracker remembers: a swarm for every release.
-import ./machine { Announcement, Machine, Name }
+import ./lemmas
+import ./machine { Announcement, Machine, Name, State }
 import ./reports { Rack, Status, Which }
 import ./rules
 import ./swarm { Partner, Progress, Refusal, Swarm }
@@ -30,7 +31,7 @@ pub type Tracker {
     @interval == old @interval and @stuck_after == old @stuck_after and @limits == old @limits
   }
 
-spec fn Tracker.machines(self, release: Name) -> [Machine] {
+pub spec fn Tracker.machines(self, release: Name) -> [Machine] {
   if @swarms.get(release) is some(found) { found.machines } else { [] }
 }
 
@@ -211,4 +212,44 @@ pub fn Tracker.racks_after(self, release: Name, cursor: Str, now: MonotonicTime)
 // Returns the releases whose names sort after `cursor`, in order.
 pub fn Tracker.releases_after(self, cursor: Str) -> List<Name> {
   @swarms.keys().filter(release => release > cursor).sorted()
+}
+
+// A machine that lacks something is never overlooked, or listed twice.
+pub proof fn unfinished_are_listed(
+  tracker: Tracker,
+  release: Name,
+  cursor: Str,
+  now: MonotonicTime,
+) {
+  spec list = tracker.machines_after(release, :unfinished, cursor, now)
+  claim every each in tracker.machines(release) {
+    if each.latest.left > 0 and not each.is_replaced and each.latest.name > cursor {
+      any at in 0..list.size {
+        list[at].latest == each.latest
+          and list[at].state is :moving | :stuck | :lost
+          and every other in 0..list.size {
+            other == at or list[other].latest.name != each.latest.name
+          }
+      }
+    }
+  }
+}
+
+// At any one moment, `machines`, `racks` and `progress` agree.
+pub proof fn reports_agree(tracker: Tracker, release: Name, now: MonotonicTime) {
+  spec progress = tracker.progress(release, now)
+  spec list = tracker.machines_after(release, :all, "", now)
+  spec racks = tracker.racks_after(release, "", now)
+  claim progress.downloading == rules.listed_in(list, :moving) + rules.listed_in(list, :stuck)
+  claim progress.stuck == rules.listed_in(list, :stuck)
+  claim progress.lost == rules.listed_in(list, :lost)
+  claim progress.finished == rules.listed_in(list, :finished)
+  claim progress.bytes_left == racks.sum(rack => rack.tally.bytes_left)
+  claim every state: State {
+    rules.listed_in(list, state) == racks.sum(rack => rules.count_in(rack.tally, state))
+  } by {
+    lemmas.counts_add_up(racks, tracker.machines(release), state, now, tracker.stuck_time())
+  }
+
+  lemmas.bytes_add_up(racks, tracker.machines(release), now, tracker.stuck_time())
 }
