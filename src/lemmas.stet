@@ -24,12 +24,7 @@ proof fn sum_by_racks(
 
   if racks.size > 0 {
     spec others = racks[..racks.size - 1]
-    spec last = racks[racks.size - 1]
     sum_by_racks(others, machines, of_rack, of_machine)
-    prove every each in machines {
-      is_housed(each, racks) == (is_housed(each, others) or each.latest.rack == last.name)
-        and not (is_housed(each, others) and each.latest.rack == last.name)
-    }
   }
 }
 
@@ -50,8 +45,6 @@ pub proof fn counts_add_up(
         .filter(each => each.latest.rack == rack.name and not each.is_replaced)
         .count(each => is_in_state(each, state, now, max_idle))
   }
-
-  prove every each in machines { each.is_replaced or is_housed(each, racks) }
 
   sum_by_racks(
     racks,
