@@ -135,6 +135,17 @@ fn carry_out(edit tracker: Tracker, request: Request, now: MonotonicTime) -> Tex
   claim Tracker.sweep called
   claim before Tracker.sweep(_, time) { time == now }
   claim before Tracker.progress(_, _, time) { time == now }
+  claim before Tracker.machines_after(_, release, which, cursor, time) {
+    request is :machines(asked, wanted, after)
+      and asked == release
+      and wanted == which
+      and after == cursor
+      and time == now
+  }
+
+  claim before Tracker.racks_after(_, release, cursor, time) {
+    request is :racks(asked, after) and asked == release and after == cursor and time == now
+  }
 
   // After a report, every machine is just as it was, with its turn and its times.
   claim if request is not :announce(_, _) {
