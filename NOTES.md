@@ -27,9 +27,8 @@
 - A machine is known by its name. If it announces from a new address, port or rack, it has moved.
 - If another name announces the same address and port for a release, the earlier machine stops being active at once. But a new name needs a place of its own, so a full swarm refuses it until some machine is silent.
 - Of two names, the one whose new announcement arrived last has the address and port, since the sequences of different names aren't compared. So if a machine is renamed, and an announcement under its old name arrives late and for the first time, the old name stands until the machine's next one.
-- Each remembered machine is in one state. One that lacks nothing is `finished` while it's active, and then `retired`. One that lacks something is `lost` if it's silent, `stuck` if it's active and has been idle for at least `--stuck-after` intervals, and otherwise `moving`.
-- A machine whose address and port another name has taken is in no state and no report, until an announcement of its own is accepted again. That goes for one that was already silent, too. A download that it completed stays counted.
-- Idle time runs from the latest accepted announcement that was the machine's first in the swarm, or lacked less than the one before, or lacked something when the one before lacked nothing. Nothing else restarts it, not even coming back after being replaced.
+- A machine leaves the reports when another name takes its address and port, even if it was already lost or retired. A download that it completed stays counted.
+- Idle time isn't restarted by a repeat, a move, lacking still more, a refused announcement, or coming back from silence or from being replaced.
 - A machine that announces over loopback is only offered to others that do, since that address would lead any other host back to itself. So a build server on the tracker's host should use the host's network address. `machines` lists it for anyone who asks.
 - A new machine is first in line for a turn. Any place on a list sends a machine to the back, and its own announcements don't move it.
 - An announcement with the same sequence as the latest is accepted if it's the same or only lacks less, and may get a different list. It's stale if it has moved or lacks more, or if another name has since taken its address and port. A stale one doesn't keep its machine active.
