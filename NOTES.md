@@ -1,20 +1,23 @@
 # Notes
 
 ## Open questions
-- **Should a replaced machine be reported again if the name that took its address and port moves on, or is forgotten?** Today it isn't, since the ticket for `machines` says "until an announcement of its own is accepted again". So rule 9 says "has taken" where the ticket's says "has". Otherwise a machine that was renamed and then moved would be lost under its old name. The cost is that a machine that died stays hidden once another has used its address and port, however briefly.
+- **Should a machine that asks for one partner get a near one or a far one?** The ticket for WANT says that nearby peers are still favored, but SPEC.md says that every list includes a peer from another rack when a useful one exists (rule 3), and a list of one can't do both. Today rule 3 wins, since otherwise a rack whose machines all ask for one would never be told of the others. The cost is that such a machine is never sent to its own rack while another rack has a useful peer. Asking for two gets it one of each.
 
 ## Rules that must always hold
 1. A machine is never introduced to itself.
 2. Two finished machines are never introduced to each other.
-3. Every list includes a peer from another rack when a useful one exists.
+3. Every list, however short, includes a peer from another rack when a useful one exists.
 4. Repeating an announcement never counts a completed download twice.
 5. Nobody is sent to a machine that has gone silent.
-6. Nearby peers come first, and equally near ones take turns.
+6. Apart from the place that rule 3 needs, nearby peers come first, and equally near ones take turns.
 7. No datagram, however malformed, stops the tracker.
 8. Repeating an announcement never undoes a later one that the swarm remembers.
 9. A remembered machine that lacks something is always reported as exactly one of moving, stuck or lost, unless another name has taken its address and port. If it stays that way while someone pages through `unfinished`, they see it exactly once, whoever else comes or goes.
 10. At any one moment, `machines`, `racks` and `progress` agree with one another.
 11. Asking for a report never uses up a turn, keeps a machine active or changes its idle time.
+12. A machine never gets more partners than it asked for, and gets fewer only when there are no more useful peers.
+13. A peer that isn't on the list keeps its place in line.
+14. An announcement without WANT is answered like one with 8.
 
 ## Other rules
 - A useful partner is any other active machine in the swarm, whatever its state, unless both are finished. Apart from loopback, every address is taken to be reachable, so IPv4 and IPv6 machines are offered to each other, and so are link-local ones.
@@ -27,9 +30,10 @@
 - A machine is known by its name. If it announces from a new address, port or rack, it has moved.
 - If another name announces the same address and port for a release, the earlier machine stops being active at once. But a new name needs a place of its own, so a full swarm refuses it until some machine is silent.
 - Of two names, the one whose new announcement arrived last has the address and port, since the sequences of different names aren't compared. So if a machine is renamed, and an announcement under its old name arrives late and for the first time, the old name stands until the machine's next one.
-- A machine leaves the reports when another name takes its address and port, even if it was already lost or retired. A download that it completed stays counted.
+- A machine leaves the reports when another name takes its address and port, even if it was already lost or retired. It stays out until an announcement of its own is accepted again, whatever becomes of that name. A download that it completed stays counted.
 - Idle time isn't restarted by a repeat, a move, lacking still more, a refused announcement, or coming back from silence or from being replaced.
 - A machine that announces over loopback is only offered to others that do, since that address would lead any other host back to itself. So a build server on the tracker's host should use the host's network address. `machines` lists it for anyone who asks.
+- WANT is for one reply, and isn't remembered. It doesn't affect whether an announcement is accepted, so a repeat may ask for a different number. Nor does it affect how often the machine is offered to others, its state, its idle time or any report.
 - A new machine is first in line for a turn. Any place on a list sends a machine to the back, and its own announcements don't move it.
 - An announcement with the same sequence as the latest is accepted if it's the same or only lacks less, and may get a different list. It's stale if it has moved or lacks more, or if another name has since taken its address and port. A stale one doesn't keep its machine active.
 - A finished machine may announce that it lacks something again. It gets partners as usual, but its second download isn't counted.
