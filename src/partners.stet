@@ -4,6 +4,9 @@ import ./rules { has_priority, is_far, may_meet }
 
 pub const max_partners = 8
 
+// The most partners that a machine wants on one list.
+pub type Want = Int where 1 <= it <= max_partners
+
 // A loopback address would lead a machine on any other host back to itself.
 fn can_reach(asker: Announcement, peer: Announcement) -> Bool {
   peer.endpoint.address.scope() is not :loopback or asker.endpoint.address.scope() is :loopback
@@ -68,16 +71,18 @@ fn queues(
 // Of equally near peers, those that have waited longest for a turn are chosen.
 //
 // The last place is kept for a peer in another rack, which `luck` picks. With any fixed order,
-// racks that announce in step could pair off, and never hear of the rest.
+// racks that announce in step could pair off, and never hear of the rest. A list of one has only
+// that place.
 pub fn choose(
   machines: [Machine],
   asker: Announcement,
   now: MonotonicTime,
   luck: Size,
+  want: Want = max_partners,
 ) -> List<Size> {
   claim every at in result { at < machines.size and may_meet(asker, machines[at], now) }
   claim result.all_distinct(at => at)
-  claim result.size == min(max_partners, machines.count(peer => may_meet(asker, peer, now)))
+  claim result.size == min(want, machines.count(peer => may_meet(asker, peer, now)))
   claim if machines.any(peer => may_meet(asker, peer, now) and is_far(asker, peer)) {
     result.size > 0 and is_far(asker, machines[result[result.size - 1]])
   }
@@ -101,7 +106,7 @@ pub fn choose(
   }
 
   (near, far) = queues(machines, asker, now)
-  if far.is_empty() { return copy near.first_items(max_partners) }
+  if far.is_empty() { return copy near.first_items(want) }
   drawn = luck % far.size
   queue = near[..] + far[..drawn] + far[drawn + 1..]
 
@@ -115,5 +120,5 @@ pub fn choose(
     }
   }
 
-  queue.first_items(max_partners - 1) + [far[drawn]]
+  queue.first_items(want - 1) + [far[drawn]]
 }

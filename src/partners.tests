@@ -62,3 +62,17 @@ test "the longest wait comes first, but never ahead of a nearer peer" {
   ]
   expect choose(machines, machine(99), start, 0) == [1, 0, 3, 2, 4]
 }
+
+test "a shorter list keeps its last place for another rack, even if that's the only place" {
+  (want, luck) = (each(1..=8), each(0..3))
+  machines = rack_of(20, "r1", first: 0) + rack_of(3, "r2", first: 20)
+  expect choose(machines.map(latest => active(latest)), machine(99), start, luck, want)
+    == List.filled_by(want - 1, at => at) + [20 + luck]
+}
+
+test "a shorter list is all near if no other rack has a useful peer" {
+  want = each(1..=8)
+  machines = rack_of(5, "r1", first: 0) + [machine(5, "r2", left: 0)]
+  expect choose(machines.map(latest => active(latest)), machine(99, left: 0), start, 0, want)
+    == [0, 1, 2, 3, 4].first_items(want)
+}

@@ -123,11 +123,11 @@ fn releases_page(tracker: Tracker, after: Str, now: MonotonicTime) -> Text {
 
 fn carry_out(edit tracker: Tracker, request: Request, now: MonotonicTime) -> Text {
   // The tracker gets the announcement as it was read, and each list gets a fresh draw.
-  claim before Tracker.announce(_, release, announcement, time, _) {
+  claim before Tracker.announce(_, release, announcement, time, _, _) {
     request == :announce(release, announcement) and time == now
   }
 
-  claim before partners.choose(_, _, _, luck) {
+  claim before partners.choose(_, _, _, luck, _) {
     last Random.below(1 << 48) returned drawn and drawn == luck
   }
 
@@ -225,7 +225,7 @@ pub fn answer(
   claim if carry_out never called { identical(tracker, old tracker) }
 
   // Nobody can send others to an address that isn't its own.
-  claim before Tracker.announce(_, _, announcement, _, _) {
+  claim before Tracker.announce(_, _, announcement, _, _, _) {
     announcement.endpoint.address == sender
   }
 

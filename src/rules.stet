@@ -62,14 +62,16 @@ pub spec fn reaches_another_rack(
   }
 }
 
-// There are 8 different partners, or all that there are.
+// There are as many different partners as were wanted, or all that there are, and never over 8.
 pub spec fn is_full_list(
   list: [Partner],
   machines: [Machine],
   asker: Announcement,
   now: MonotonicTime,
+  want: Int,
 ) -> Bool {
-  list.size == min(8, useful_count(machines, asker, now))
+  list.size == min(want, useful_count(machines, asker, now))
+    and list.size <= 8
     and list.all_distinct(partner => partner.name)
 }
 

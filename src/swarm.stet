@@ -1,7 +1,7 @@
 // The machines that want one release.
 import addr { Endpoint }
 import ./machine { Announcement, Machine, Name }
-import ./partners
+import ./partners { Want, max_partners }
 import ./reports { Tally }
 import ./rules { may_meet }
 
@@ -174,6 +174,7 @@ pub fn Swarm.announce(
   announcement: Announcement,
   now: MonotonicTime,
   luck: Size,
+  want: Want = max_partners,
 ) -> List<Partner> {
   claim if succeeds {
     rules.is_all_useful(result, old @machines, announcement, now)
@@ -183,7 +184,10 @@ pub fn Swarm.announce(
     rules.reaches_another_rack(result, old @machines, announcement, now)
   }
 
-  claim if succeeds { rules.is_full_list(result, old @machines, announcement, now) }
+  claim if succeeds {
+    rules.is_full_list(result, old @machines, announcement, now, want)
+  }
+
   claim if succeeds { rules.is_in_turn(result, old @machines, announcement, now) }
   claim if succeeds { rules.has_taken_turns(result, old @machines, @machines) }
   claim fails == (old self).must_refuse(announcement, now)
@@ -208,7 +212,7 @@ pub fn Swarm.announce(
   claim if (old @machines).any(each => each.latest == announcement) { @counted == old @counted }
 
   @record(announcement, now)
-  chosen = partners.choose(@machines, announcement, now, luck)
+  chosen = partners.choose(@machines, announcement, now, luck, want)
   list = chosen.map(at => {
     peer = @machines[at].latest
     Partner { name: peer.name, endpoint: peer.endpoint, is_near: peer.rack == announcement.rack }

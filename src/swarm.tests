@@ -100,6 +100,16 @@ fn Swarm.names_for(edit self, asker: Announcement, elapsed: Duration = 0s) -> Li
   @announce(asker, start + elapsed, luck: 0).map(partner => partner.name)
 }
 
+test "only the peers on a shorter list use up a turn" {
+  var swarm = Swarm(90s, max_machines: 100)
+  for i in 0..5 { _ = swarm.names_for(machine(i, left: 0)) }
+  lists = [2, 1, 3, 8].map(want => {
+    swarm.announce(machine(9), start, luck: 0, want: want).map(partner => partner.name).join(" ")
+  })
+
+  expect lists == ["m0 m1", "m2", "m3 m4 m0", "m1 m2 m3 m4 m0"]
+}
+
 test "a machine is active until exactly the timeout" {
   var swarm = Swarm(90s, max_machines: 100)
   _ = swarm.names_for(machine(0))

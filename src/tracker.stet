@@ -1,6 +1,7 @@
 // All that the tracker remembers: a swarm for every release.
 import ./lemmas
 import ./machine { Announcement, Machine, Name, State }
+import ./partners { Want, max_partners }
 import ./reports { Rack, Status, Which }
 import ./rules
 import ./swarm { Partner, Progress, Refusal, Swarm }
@@ -114,6 +115,7 @@ pub fn Tracker.announce(
   announcement: Announcement,
   now: MonotonicTime,
   luck: Size,
+  want: Want = max_partners,
 ) -> List<Partner> {
   spec before = (old self).machines(release)
 
@@ -123,7 +125,7 @@ pub fn Tracker.announce(
     rules.reaches_another_rack(result, before, announcement, now)
   }
 
-  claim if succeeds { rules.is_full_list(result, before, announcement, now) }
+  claim if succeeds { rules.is_full_list(result, before, announcement, now, want) }
   claim if succeeds { rules.is_in_turn(result, before, announcement, now) }
   claim if succeeds { rules.has_taken_turns(result, before, @machines(release)) }
 
@@ -178,7 +180,7 @@ pub fn Tracker.announce(
   timeout = Duration.from_seconds(@interval * timeout_in_intervals)
   if not @swarms.has(release) { @make_room(now) }
   edit found = @swarms.get_or_insert(release, Swarm(timeout, @limits.max_machines_per_release))
-  found.announce(announcement, now, luck)
+  found.announce(announcement, now, luck, want)
 }
 
 // A release that nobody has announced has an empty swarm.
