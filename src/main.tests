@@ -39,6 +39,30 @@ test "machines meet the others that want the same release" {
   })
 }
 
+test "a machine that asks for one partner is sent to another rack, and for two to its own as well" {
+  with_server(() => {
+    _ = send("d", "announce v1 d r2 7004 1 500")
+    _ = send("b", "announce v1 b r1 7002 1 500")
+    _ = send("c", "announce v1 c r1 7003 1 500")
+    expect send("a", "announce v1 a r1 7001 1 500 1\n") == "peers v1 1 30\nd 127.0.0.1:7004 far\n"
+    expect send("a", "announce v1 a r1 7001 1 500 2")
+      == "peers v1 1 30\nc 127.0.0.1:7003 near\nd 127.0.0.1:7004 far\n"
+  })
+}
+
+test "machines that ask for short lists at once each get their own number, and share the turns" {
+  with_server(() => {
+    for i in 0..6 { _ = send("a", "announce v1 m{i} r1 700{i} 1 500") }
+    for i in 0..3 { _ = send("{i}", "announce v1 seed{i} r1 710{i} 1 0") }
+    replies = simulate(only: [], () => {
+      tasks.map_index(3, i => send("{i}", "announce v1 seed{i} r1 710{i} 2 0 {i + 1}"))
+    })
+
+    expect replies.map(reply => reply.lines().size - 1) == [1, 2, 3]
+    for i in 0..6 { expect replies.join("").count("m{i} ") == 1 }
+  })
+}
+
 test "a machine that's silent for three intervals is left out until it announces again" {
   with_server(() => {
     _ = send("a", "announce v1 a r1 7001 1 500")
@@ -250,6 +274,12 @@ test "a malformed request gets an error, and changes nothing" {
       "racks {"v".repeat(81)}",
       "announce v1 a r1 7001 1",
       "announce v1 a r1 7001 1 500 more",
+      "announce v1 a r1 7001 1 500 0",
+      "announce v1 a r1 7001 1 500 9",
+      "announce v1 a r1 7001 1 500 +2",
+      "announce v1 a r1 7001 1 500 2.0",
+      "announce v1 a r1 7001 1 500 18446744073709551618",
+      "announce v1 a r1 7001 1 500 8 more",
       "announce v1 a r1 0 1 500",
       "announce v1 a r1 65536 1 500",
       "announce v1 a r1 7001 -1 500",

@@ -2,7 +2,7 @@
 import addr { Addr, Endpoint }
 import codec
 import ./machine { Announcement, Name, State }
-import ./partners
+import ./partners { Want, max_partners }
 import ./reports { Rack, Status, Tally, Which }
 import ./swarm { Partner, Progress }
 import ./tokens { Tokens }
@@ -13,7 +13,7 @@ const max_reply_size = 1232  // Any more, and a reply could be fragmented.
 const releases_per_page = 6  // This many of the longest lines fit.
 
 type Request =
-  | announce(release: Name, announcement: Announcement)
+  | announce(release: Name, announcement: Announcement, want: Want)
   | progress(release: Name)
   | releases(after: Text)
   | machines(release: Name, which: Which, after: Text)
@@ -23,6 +23,15 @@ type Request =
 fn parse_endpoint(sender: Addr, port: Str) -> Endpoint? {
   number = try u16.of(try port.parse_digits(10))
   if number == 0 { none } else { Endpoint { address: sender, port: number } }
+}
+
+// Reads the words that follow LEFT in an announcement.
+fn parse_want(words: [Str]) -> Want? {
+  match words {
+    [] => max_partners
+    [word] => Want.of(try word.parse_digits(10))
+    else => none
+  }
 }
 
 fn parse_which(word: Str) -> Which? {
@@ -42,8 +51,9 @@ fn which_word(which: Which) -> Str {
 }
 
 fn parse_request(sender: Addr, bytes: [u8]) -> Request? {
-  match (try bytes.utf8()).words().list() {
-    ["announce", release, name, rack, port, sequence, left] => {
+  words = (try bytes.utf8()).words().list()
+  match words {
+    ["announce", release, name, rack, port, sequence, left, ..] => {
       announcement = Announcement {
         name: try Name.of(name),
         rack: try Name.of(rack),
@@ -52,7 +62,7 @@ fn parse_request(sender: Addr, bytes: [u8]) -> Request? {
         left: try left.parse_digits(10),
       }
 
-      :announce(try Name.of(release), announcement)
+      :announce(try Name.of(release), announcement, try parse_want(words[7..]))
     }
     ["progress", release] => :progress(try Name.of(release))
     ["releases"] => :releases("")
@@ -123,8 +133,8 @@ fn releases_page(tracker: Tracker, after: Str, now: MonotonicTime) -> Text {
 
 fn carry_out(edit tracker: Tracker, request: Request, now: MonotonicTime) -> Text {
   // The tracker gets the announcement as it was read, and each list gets a fresh draw.
-  claim before Tracker.announce(_, release, announcement, time, _, _) {
-    request == :announce(release, announcement) and time == now
+  claim before Tracker.announce(_, release, announcement, time, _, want) {
+    request == :announce(release, announcement, want) and time == now
   }
 
   claim before partners.choose(_, _, _, luck, _) {
@@ -148,7 +158,7 @@ fn carry_out(edit tracker: Tracker, request: Request, now: MonotonicTime) -> Tex
   }
 
   // After a report, every machine is just as it was, with its turn and its times.
-  claim if request is not :announce(_, _) {
+  claim if request is not :announce(_, _, _) {
     every release: Name {
       every each in tracker.machines(release) { (old tracker).machines(release).has(each) }
     }
@@ -156,10 +166,10 @@ fn carry_out(edit tracker: Tracker, request: Request, now: MonotonicTime) -> Tex
 
   tracker.sweep(now)
   match request {
-    :announce(release, announcement) => {
+    :announce(release, announcement, want) => {
       subject = "{release} {announcement.sequence}"
       luck = Random.below(1 << 48)
-      list = tracker.announce(release, announcement, now, luck) catch refusal {
+      list = tracker.announce(release, announcement, now, luck, want) catch refusal {
         return match refusal {
           :stale(latest_sequence) => "stale {subject} {latest_sequence}\n"
           :full => "full {subject}\n"

@@ -196,6 +196,54 @@ test "a rollout is followed through every state" {
     """
 }
 
+// The reply that lists these partners in one rack. Machine a is at port 7101, b at 7102 and so on.
+fn near_list(sequence: Int, names: Str) -> Text {
+  lines = names.words().map(name => "{name} 127.0.0.1:{7101 + Int(name[0] - 'a')} near\n")
+  "peers w {sequence} 10\n{lines.join("")}"
+}
+
+test "machines ask for shorter lists, and the peers that are left off keep their places" {
+  var server = Server { tracker: Tracker(10, stuck_after: 4), tokens: Tokens(start) }
+  expect server.ask_at(60s, "announce w a r1 7101 1 500 3") == "peers w 1 10\n"
+  expect server.ask_at(60s, "announce w b r1 7102 1 500 3") == near_list(1, "a")
+  expect server.ask_at(60s, "announce w c r1 7103 1 500 1") == near_list(1, "b")
+  expect server.ask_at(60s, "announce w d r1 7104 1 500 1") == near_list(1, "c")
+  expect server.ask_at(60s, "announce w e r1 7105 1 500 2") == near_list(1, "d a")
+  expect server.ask_at(60s, "announce w a r1 7101 2 400 3") == near_list(2, "e b c")
+
+  expect server.ask_at(60s, "announce w a r1 7101 2 400 1") == near_list(2, "d")
+  expect server.ask_at(60s, "announce w a r1 7101 2 400") == near_list(2, "e b c d")
+  expect server.ask_at(60s, "announce w a r1 7101 1 500 2") == "stale w 1 2\n"
+
+  for want in ["0", "9", "-1", "two", "2 2"] {
+    expect server.ask_at(60s, "announce w f r1 7106 1 500 {want}") == "error bad_request\n"
+  }
+
+  expect server.ask_at(60s, "progress w")
+    == "progress w downloading=5 finished=0 completed=0 left=2400 stuck=0 lost=0\n"
+
+  expect server.ask_at(60s, "announce w b r1 7102 2 0 1") == near_list(2, "a")
+  expect server.ask_at(60s, "announce w b r1 7102 2 0 8") == near_list(2, "e c d a")
+  expect server.ask_at(60s, "progress w")
+    == "progress w downloading=4 finished=1 completed=1 left=1900 stuck=0 lost=0\n"
+}
+
+test "in a large rack, lists of 7, 08 and the usual size have no machine in common" {
+  var server = Server { tracker: Tracker(10, stuck_after: 4), tokens: Tokens(start) }
+  for i in 0..100 {
+    _ = server.ask_at(50s, "announce p m{i.zero_pad(3)} r {7000 + i} 1 5")
+  }
+
+  var listed = Set<Text>()
+  for (want, size) in [(" 7", 7), (" 08", 8), ("", 8)] {
+    reply = server.ask_at(60s, "announce p m000 r 7000 2 5{want}")
+    expect reply.starts_with("peers p 2 10\n") and reply.lines().size == 1 + size
+    for line in reply.lines()[1..] { listed.add(line.cut(' ').0) }
+  }
+
+  expect listed.size == 7 + 8 + 8
+}
+
 // Returns the heading of a page whose lines have these sizes, and its size.
 fn page_of(sizes: List<Int>) -> (Text, Int) {
   reply = page("x", sizes, size => "\n".pad_start(size))
