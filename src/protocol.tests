@@ -21,7 +21,15 @@ test "any bytes at all get a reply only if it's no larger" (bytes: List<u8>, has
 
 test "any words after a command get a reply" (words: List<Text>) {
   var server = Server()
-  command = each("announce", "announce v1 a r1", "progress", "releases", "machines v1 all", "racks")
+  command = each(
+    "announce",
+    "announce v1 a r1",
+    "announce v1 a r1 7001 1 500",
+    "progress",
+    "releases",
+    "machines v1 all",
+    "racks",
+  )
   expect server.ask(:v4(1), "{command} {words.join(" ")}").ends_with("\n")
 }
 
@@ -297,15 +305,16 @@ test "paging shows each unfinished machine once, whoever else comes or goes" (
 
 type Id = Int where 0 <= it < 14
 type Few = Int where 0 <= it < 3
+type Wanted = Int where 1 <= it <= 8
 
 // A report usually comes from the machine's own host, and sometimes from another's.
-data Report { id: Id, other_host: Id?, rack: Few, sequence: Few, left: Few }
+data Report { id: Id, other_host: Id?, rack: Few, sequence: Few, left: Few, want: Wanted? }
 
 type Pause = second | interval | nearly_half_a_timeout | half_a_timeout | nearly_a_day | day
 
 type Step =
   | report(release: Few, report: Report)
-  | everyone_reports(release: Few, first: Id, left: Few)
+  | everyone_reports(release: Few, first: Id, left: Few, want: Wanted?)
   | pause(Pause)
 
 // A request that takes time leaves no tie for who has been silent longest, which a limit needs. One
@@ -402,7 +411,7 @@ fn Known.line_for(self, asker: Report) -> Text {
 fn ModelSwarm.check_list(edit self, asker: Report, lines: [Str], now: Duration) {
   var waiting =
     @active(now).filter(peer => peer.report.id != asker.id and peer.report.left + asker.left > 0)
-  expect lines.size == min(waiting.size, 8)
+  expect lines.size == min(waiting.size, asker.want else 8)
   has_far_peer = waiting.any(peer => peer.report.rack != asker.rack)
 
   for place, line in lines {
@@ -455,9 +464,10 @@ fn Model.ask(edit self, edit server: Server, host: Int, request: Str) -> Text {
 }
 
 fn Model.check_report(edit self, edit server: Server, release: Int, report: Report) {
-  Report { id, other_host, rack, sequence, left } = report
+  Report { id, other_host, rack, sequence, left, want } = report
   host = other_host else id
-  reply = @ask(edit server, host, "announce v{release} m{id} r{rack} 7000 {sequence} {left}")
+  request = "announce v{release} m{id} r{rack} 7000 {sequence} {left}"
+  reply = @ask(edit server, host, if want is some(most) { "{request} {most}" } else { request })
   if not @make_room(release, id) {
     expect reply == "full v{release} {sequence}\n"
     return
@@ -541,10 +551,11 @@ fn Model.check_racks(edit self, edit server: Server, release: Int, last: Str) {
 fn Model.check_step(edit self, edit server: Server, step: Step) {
   match step {
     :report(release, report) => @check_report(edit server, release, report)
-    :everyone_reports(release, first, left) => for i in 0..14 {
+    :everyone_reports(release, first, left, want) => for i in 0..14 {
       id = (first + i) % 14
       rack = if id < 10 { 0 } else { id % 3 }
-      @check_report(edit server, release, Report { id, other_host: none, rack, sequence: 1, left })
+      report = Report { id, other_host: none, rack, sequence: 1, left, want }
+      @check_report(edit server, release, report)
     }
     :pause(pause) => @now += match pause {
       :second => 1s

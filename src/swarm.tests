@@ -21,6 +21,7 @@ fn introductions(
   machines: [Announcement],
   round_count: Int,
   order: Order,
+  want_of: fn(Announcement) -> Want,
 ) -> List<(Announcement, Partner)> {
   var swarm = Swarm(90s, max_machines: 100)
   var rng = random.new(1)
@@ -35,7 +36,7 @@ fn introductions(
     }
 
     for asker in askers {
-      list = swarm.announce(asker, start, luck: rng.below(1 << 48))
+      list = swarm.announce(asker, start, luck: rng.below(1 << 48), want: want_of(asker))
       made.append(list.map(partner => (asker, partner)))
     }
   }
@@ -50,7 +51,10 @@ const fair_share = rounds * 8
 fn loads(rack_sizes: [Int], order: Order) -> List<List<Int>> {
   machines = fleet(rack_sizes)
   var counts = Map<Name, Int>()
-  for (_, partner) in introductions(machines, rounds, order) { counts.increment(partner.name) }
+  for (_, partner) in introductions(machines, rounds, order, _ => 8) {
+    counts.increment(partner.name)
+  }
+
   machines
     .chunks_by(each => each.rack[..])
     .map(rack => rack.map(each => counts.get(each.name) else 0))
@@ -91,9 +95,30 @@ test "the only two machines outside a large rack share its last places" {
 test "racks that announce in step all meet one another" {
   machines = fleet([16; 6])
   racks = Map.of(machines, each => (each.name, each.rack))
-  links = introductions(machines, 3, :in_step)
+  links = introductions(machines, 3, :in_step, _ => 8)
     .map(((asker, partner)) => (asker.rack, racks[partner.name]))
   expect Set.of(links).size == 6 * 6
+}
+
+test "racks all meet one another however few partners their machines ask for" {
+  want = each(1, 2, 3)
+  machines = fleet([16; 6])
+  racks = Map.of(machines, each => (each.name, each.rack))
+  links = introductions(machines, 3, :in_step, _ => want)
+    .map(((asker, partner)) => (asker.rack, racks[partner.name]))
+  expect Set.of(links).count(((from, to)) => from != to) == 6 * 5
+}
+
+test "a machine that asks for few partners is on about as many lists as one that asks for 8" {
+  (rack_count, rack_size) = each((1, 20), (3, 10))
+  machines = fleet(List.filled(rack_count, rack_size))
+  few = each(1, 2, 3)
+  made = introductions(machines, rounds, each(Order.all), asker => {
+    if asker.name.ends_with("0") or asker.name.ends_with("5") { few } else { 8 }
+  })
+
+  counts = machines.map(each => made.count(((_, partner)) => partner.name == each.name))
+  expect are_near(counts, made.size / machines.size)
 }
 
 fn Swarm.names_for(edit self, asker: Announcement, elapsed: Duration = 0s) -> List<Name> {

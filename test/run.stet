@@ -20,8 +20,12 @@ fn Client.ask(edit self, request: Str) -> Text {
   @ask(request)
 }
 
+fn announcement(release: Str, machine: Int, sequence: Int, left: Int) -> Text {
+  "announce {release} m{machine} r{machine / rack_size} {1000 + machine} {sequence} {left}"
+}
+
 fn Client.announce(edit self, release: Str, machine: Int, sequence: Int, left: Int) -> Text {
-  @ask("announce {release} m{machine} r{machine / rack_size} {1000 + machine} {sequence} {left}")
+  @ask(announcement(release, machine, sequence, left))
 }
 
 fn check(is_right: Bool, reply: Str) {
@@ -54,6 +58,15 @@ fn roll_out(edit client: Client) {
     partners = partners_in(reply)
     near_count = partners.count(partner => partner / rack_size == machine / rack_size)
     check(partners.size == 8 and near_count == 7 and not partners.has(machine), reply)
+  }
+
+  // Each repeats that announcement, and asks for a number of its own.
+  for machine in 0..machine_count {
+    want = 1 + machine % 8
+    reply = client.ask("{announcement("v0", machine, sequence: 2, left: 500)} {want}")
+    partners = partners_in(reply)
+    near_count = partners.count(partner => partner / rack_size == machine / rack_size)
+    check(partners.size == want and near_count == want - 1 and not partners.has(machine), reply)
   }
 
   // Machines finish in order, so only later ones are useful, and each says so twice.
