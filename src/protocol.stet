@@ -51,6 +51,15 @@ fn which_word(which: Which) -> Str {
 }
 
 fn parse_request(sender: Addr, bytes: [u8]) -> Request? {
+  // An announcement asks for the number in its eighth and last word, or for 8 if it has only seven.
+  claim if result is some(:announce(_, _, want)) {
+    bytes.utf8() is some(text) and match text.words().list() {
+      [_, _, _, _, _, _, _] => want == 8
+      [_, _, _, _, _, _, _, word] => word.parse_digits(10) == want
+      else => false
+    }
+  }
+
   words = (try bytes.utf8()).words().list()
   match words {
     ["announce", release, name, rack, port, sequence, left, ..] => {
