@@ -2,6 +2,7 @@
 
 ## Open questions
 - **Should a machine that asks for one partner get a near one or a far one?** The ticket for WANT says that nearby peers are still favored, but SPEC.md says that every list includes a peer from another rack when a useful one exists (rule 3), and a list of one can't do both. Today rule 3 wins, since otherwise a rack whose machines all ask for one would never be told of the others. The cost is that such a machine is never sent to its own rack while another rack has a useful peer. Asking for two gets it one of each.
+- **Should a list of one be drawn at random in a swarm with only one rack?** Today it goes by turn, as the ticket's cases require. But if every machine there asks for one, and they announce in a fixed order, they can split into groups that never meet, so that some have no path to a finished copy. That happened in 47 of 59 trials with 2 to 60 machines, and in none where they asked for two or more.
 
 ## Rules that must always hold
 1. A machine is never introduced to itself.
