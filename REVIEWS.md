@@ -49,3 +49,34 @@ Each of these slips, made alone in a scratch copy, passed `stet prove`. The comm
 - A `racks` request that was read rightly gets `error bad_request`.
 - `progress` gives another release's numbers.
 - `releases` empties the tracker.
+
+## 2027-01-06, at b19cd81
+No new bug was found. This review looked where the one above didn't. The code is the same, so that one's bug is still open.
+
+### For the owner to decide
+Each of these was seen, and could hurt a user. None is ruled out by SPEC.md, the tickets, README.md or NOTES.md. The first four can make a rollout look healthier than it is.
+
+1. **A page doesn't say which LAST it answers, so a late copy can pass for a whole report.** With 30 unfinished machines, a client read `machines p unfinished` from one socket, and sent a request again when no reply came, as README.md says to. The tracker was paused for about 0.3 seconds at the second page, and then answered both copies. The client's next `machines p unfinished` read the spare reply: `machines p unfinished end`, with only 2 machines. Each reply was right for its own request. A client needs a new socket for each request, and README.md doesn't say so.
+2. **Machines that share an address and port, or a name, hide one another.** Forty machines announced port 7000 from one address, as they would behind NAT. All got replies, but `progress` said `downloading=1`. When one finished, it said `downloading=0 finished=1 lost=0`, and `unfinished` was empty. Two hosts that are both named `localhost` likewise count as one, and either's finish hides the other until it announces again.
+3. **A lost machine can drop out of a release that's still in use.** A day after it was lost, `lost=1` became `lost=0`. It can take only seconds: one port announcing under 5,000 names in turn pushed out the lost machine, though the 4,999 replaced names, which are in no report, were kept.
+4. **A download that keeps starting over is never stuck.** With `--interval 1 --stuck-after 2`, a machine whose LEFT went 1000, 900, 1000, 900 was `moving` for all 12 announcements. One that stayed at 900 was `stuck` from its third.
+5. **A machine can be given nobody that it can reach.** A build server that announced from 127.0.1.1 got `peers` and counted as `finished=1`, but a machine at 10.0.0.1 got an empty list. With WANT 1, an IPv4 machine's only partner was `[fe80::1]:7000`.
+6. **Lists of two can split a single rack too.** NOTES.md has only seen that with lists of one. Let m0 to m7 join in order with WANT 2, with only m0 finished, and then announce in the order 4, 0, 6, 5, 2, 7, 3, 1. For 100 rounds in which nobody else finished, m1, m3, m5 and m6 met only one another. It's rare: in a model, 7 of 6,000 random orders of 4 to 18 machines split, and none with WANT 3, 4 or 8.
+7. **The last downloader is on every list.** With 499 of 500 machines finished, all 499 were sent to it in one round.
+8. **Machines that announce at the same moment lose many datagrams.** Of 500 sent at once, 237 got no reply until they were sent again. Of 5,000, the last got through on the 17th try. The counts were then exact. The loss depends on the host's socket buffers, and README.md doesn't tell clients to spread out their announcements.
+
+One harmless thing: machines that have never had a turn are tied, and making room in a full swarm reorders them. The one that joined last went ahead of 4,998 others.
+
+### What was tried and found right
+On the built program, over loopback:
+- The count's limit. It stopped at 10,000, and repeats added nothing.
+- 36 whole rollouts, in which a machine finishes after it's given a finished partner, with nine layouts of racks and WANT 1, 2, 8 or mixed. All ended within 12 rounds, with exact counts.
+- 500 releases of 5,000 finished machines, with the longest names. They took 0.7 GB, paging through `releases` took 50 ms, and no reply took over 40 ms in a minute that had a sweep. Memory stayed level while 300,000 names passed through one swarm.
+- Datagrams from port 0 and from the tracker's own port, and nine errors injected into sending and receiving. It carried on after each.
+- Odd forms of the options, and the example in README.md.
+
+In tests that weren't committed:
+- Through `main`, on a simulated clock: 52 hours of one release, with a machine and another release forgotten on time, and a token that worked at 19:59 but not at 20:01.
+- Through `protocol.answer`: private, IPv6 and link-local senders, and a machine that moves from IPv4 to IPv6.
+
+Not tried: a real network, or listening on every address. What README.md calls proved wasn't checked again.
