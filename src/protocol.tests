@@ -252,6 +252,31 @@ test "in a large rack, lists of 7, 08 and the usual size have no machine in comm
   expect listed.size == 7 + 8 + 8
 }
 
+// Machines m0, m1 and so on join one rack, with only m0 finished, and then keep to one order.
+// Returns each asker's number with the name of each partner that it was given after joining.
+fn meetings(order: [Int], want: Int, round_count: Int) -> Set<(Int, Text)> {
+  var server = Server(), met = Set<(Int, Text)>()
+  requests =
+    List.filled_by(order.size, i => "announce s m{i} r {7000 + i} 1 {min(i, 1) * 5} {want}")
+  for request in requests { _ = server.ask(localhost, request) }
+  for asker in order.repeat(round_count) {
+    reply = server.ask(localhost, requests[asker])
+    expect reply.lines().size == 1 + want and reply.count(" near\n") == want
+    for line in reply.lines()[1..] { met.add((asker, line.cut(' ').0)) }
+  }
+
+  met
+}
+
+test "four machines in a rack that ask for one partner in a fixed order all meet" {
+  expect meetings([0, 3, 1, 2], want: 1, round_count: 100).size == 4 * 3
+}
+
+test "eight machines in a rack that ask for two partners in a fixed order all reach the copy" {
+  met = meetings([4, 0, 6, 5, 2, 7, 3, 1], want: 2, round_count: 200)
+  for asker in 1..8 { expect met.has((asker, "m0")) }
+}
+
 // Returns the heading of a page whose lines have these sizes, and its size.
 fn page_of(sizes: List<Int>) -> (Text, Int) {
   reply = page("x", sizes, size => "\n".pad_start(size))
