@@ -122,3 +122,23 @@ pub fn choose(
 
   queue.first_items(want - 1) + [far[drawn]]
 }
+
+// Whatever the turns are, some draw puts this peer on the list, so no order of announcing can keep
+// the two apart. That's so for any useful peer in another rack, or for any at all if there's none.
+pub proof fn can_be_drawn(
+  machines: [Machine],
+  asker: Announcement,
+  now: MonotonicTime,
+  want: Want,
+  at: Size,
+) {
+  require at < machines.size and may_meet(asker, machines[at], now)
+  require is_far(asker, machines[at])
+    or not machines.any(peer => may_meet(asker, peer, now) and is_far(asker, peer))
+  claim any luck in 0..machines.size { choose(machines, asker, now, luck, want).has(at) }
+
+  spec (near, far) = queues(machines, asker, now)
+  spec place = (if far.is_empty() { near.find(at) } else { far.find(at) }) else 0
+  spec lucky = if far.is_empty() { max(place - (want - 1), 0) } else { place }
+  prove choose(machines, asker, now, lucky, want).has(at)
+}

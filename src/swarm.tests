@@ -109,6 +109,32 @@ test "racks all meet one another however few partners their machines ask for" {
   expect Set.of(links).count(((from, to)) => from != to) == 6 * 5
 }
 
+type RackSize = Int where 2 <= it <= 12
+
+test "in one rack, every useful peer is introduced, whatever order the machines keep to" (
+  size: RackSize,
+  want: Want,
+  seed: Int,
+) {
+  var swarm = Swarm(90s, max_machines: 100), rng = random.new(seed)
+  var askers = List.filled_by(size, number => machine(number, left: number))
+  for asker in askers {
+    _ = swarm.announce(asker, start, luck: rng.below(1 << 48), want: want)
+  }
+
+  rng.shuffle(edit askers)
+
+  // Fair draws would miss a pair for this many rounds less than once in 10^14 tries.
+  var met = Set<(Name, Name)>()
+  for asker in askers.repeat(400) {
+    list = swarm.announce(asker, start, luck: rng.below(1 << 48), want: want)
+    for partner in list { met.add((asker.name, partner.name)) }
+    if met.size == size * (size - 1) { break }
+  }
+
+  expect met.size == size * (size - 1)
+}
+
 test "a machine that asks for few partners is on about as many lists as one that asks for 8" {
   (rack_count, rack_size) = each((1, 20), (3, 10))
   machines = fleet(List.filled(rack_count, rack_size))
