@@ -1,16 +1,12 @@
 # Notes
 
-## Open questions
-- **Should a machine that asks for one partner get a near one or a far one?** The ticket for WANT says that nearby peers are still favored, but SPEC.md says that every list includes a peer from another rack when a useful one exists (rule 3), and a list of one can't do both. Today rule 3 wins, since otherwise a rack whose machines all ask for one would never be told of the others. The cost is that such a machine is never sent to its own rack while another rack has a useful peer. Asking for two gets it one of each.
-- **Should a list of one be drawn at random in a swarm with only one rack?** Today it goes by turn, as the ticket's cases require. But if every machine there asks for one, and they announce in a fixed order, they can split into groups that never meet, so that some have no path to a finished copy. That happened in 47 of 59 trials with 2 to 60 machines, and in none where they asked for two or more.
-
 ## Rules that must always hold
 1. A machine is never introduced to itself.
 2. Two finished machines are never introduced to each other.
 3. Every list, however short, includes a peer from another rack when a useful one exists.
 4. Repeating an announcement never counts a completed download twice.
 5. Nobody is sent to a machine that has gone silent.
-6. Apart from the place that rule 3 needs, nearby peers come first, and equally near ones take turns.
+6. Apart from the last place on a list, which is drawn at random, nearby peers come first, and equally near ones take turns.
 7. No datagram, however malformed, stops the tracker.
 8. Repeating an announcement never undoes a later one that the swarm remembers.
 9. A remembered machine that lacks something is always reported as exactly one of moving, stuck or lost, unless another name has taken its address and port. If it stays that way while someone pages through `unfinished`, they see it exactly once, whoever else comes or goes.
@@ -19,13 +15,13 @@
 12. A machine never gets more partners than it asked for, and gets fewer only when there are no more useful peers.
 13. A peer that isn't on the list keeps its place in line.
 14. An announcement without WANT is answered like one with 8.
+15. No order of announcing keeps two useful peers in a swarm of one rack from ever being introduced.
 
 ## Other rules
 - A useful partner is any other active machine in the swarm, whatever its state, unless both are finished. Apart from loopback, every address is taken to be reachable, so IPv4 and IPv6 machines are offered to each other, and so are link-local ones.
 - A machine that had it all from the start, such as the build server, is finished but hasn't completed a download. Nor has one whose finish is the first that the swarm knows of it, because its earlier announcements were lost, late or forgotten.
 - A release's count of completed downloads stops at 10,000, because counting nobody twice means keeping every name.
 - "Evenly" means among equally near peers, so machines in racks of different sizes get different numbers of introductions. The only machine outside a large rack is on all of that rack's lists. Beside twelve racks of 40, a lone machine is on about 1 list an interval, where the average is 8. So give a build server the name of a rack that it's near.
-- Nothing is drawn in a swarm with only one rack, so machines that announce in a fixed order keep the same partners until one joins, finishes or leaves.
 - Anyone who can reach the port may announce, under any name, and there's no quota for an address. One faulty client can take all 500 places for releases, or shut a name out for a day by using the highest sequence.
 - After a restart, swarms fill again as machines announce. Counts and idle times start again at 0, and machines that were lost or retired are unknown.
 - A machine is known by its name. If it announces from a new address, port or rack, it has moved.

@@ -59,7 +59,20 @@ test "machines that ask for short lists at once each get their own number, and s
     })
 
     expect replies.map(reply => reply.lines().size - 1) == [1, 2, 3]
-    for i in 0..6 { expect replies.join("").count("m{i} ") == 1 }
+
+    // In the order that they were answered, only a last place can go to a machine a second time.
+    lists = replies.map(reply => reply.lines()[1..].map(line => copy line))
+    orders = [[0, 1, 2], [0, 2, 1], [1, 0, 2], [1, 2, 0], [2, 0, 1], [2, 1, 0]]
+    expect orders.any(order => {
+      var listed = Set<Text>()
+      for at in order {
+        for place, line in lists[at] {
+          if not listed.add(line) and place < lists[at].size - 1 { return false }
+        }
+      }
+
+      true
+    })
   })
 }
 

@@ -25,10 +25,6 @@ spec fn is_in_turn_order(machines: [Machine], queue: [Size]) -> Bool {
   }
 }
 
-spec fn is_drawn(machines: [Machine], asker: Announcement, chosen: [Size], place: Int) -> Bool {
-  place == chosen.size - 1 and is_far(asker, machines[chosen[place]])
-}
-
 // Returns the positions of the useful peers in the asker's rack, and of those outside it. Each list
 // begins with the peer that has waited longest.
 fn queues(
@@ -70,9 +66,9 @@ fn queues(
 // Returns the positions in `machines` of the asker's partners, with those in its own rack first.
 // Of equally near peers, those that have waited longest for a turn are chosen.
 //
-// The last place is kept for a peer in another rack, which `luck` picks. With any fixed order,
-// racks that announce in step could pair off, and never hear of the rest. A list of one has only
-// that place.
+// `luck` picks the last place: a peer in another rack if there is one, or else any that's left.
+// With turns alone, machines or racks that announce in step could pair off, and never hear of the
+// rest. A list of one has only that place.
 pub fn choose(
   machines: [Machine],
   asker: Announcement,
@@ -87,26 +83,28 @@ pub fn choose(
     result.size > 0 and is_far(asker, machines[result[result.size - 1]])
   }
 
-  // Apart from a last place that's drawn, nobody is passed over for a peer that's farther or had a
-  // later turn, or comes after one.
+  // Apart from the last place, nobody is passed over for a peer that's farther or had a later turn.
   claim every at, peer in machines {
     if may_meet(asker, peer, now) and not result.has(at) {
-      every place in 0..result.size {
-        is_drawn(machines, asker, result, place)
-          or not has_priority(asker, peer, machines[result[place]])
-      }
+      every place in 0..result.size - 1 { not has_priority(asker, peer, machines[result[place]]) }
     }
   }
 
+  // Nor does anybody come after such a peer, unless it was drawn from another rack.
   claim every later in 0..result.size {
     every earlier in 0..later {
-      is_drawn(machines, asker, result, later)
+      (later == result.size - 1 and is_far(asker, machines[result[later]]))
         or not has_priority(asker, machines[result[later]], machines[result[earlier]])
     }
   }
 
   (near, far) = queues(machines, asker, now)
-  if far.is_empty() { return copy near.first_items(want) }
+  if far.is_empty() {
+    if near.size <= want { return near }
+    others = near[want - 1..]
+    return near[..want - 1] + [others[luck % others.size]]
+  }
+
   drawn = luck % far.size
   queue = near[..] + far[..drawn] + far[drawn + 1..]
 

@@ -47,6 +47,17 @@ test "with only one rack, it fills the whole list" {
   expect choose_from(rack_of(20, "r1", first: 0), machine(99), 0) == [0, 1, 2, 3, 4, 5, 6, 7]
 }
 
+test "with only one rack, each peer that isn't listed by turn is as likely as any to be drawn" {
+  want = each(1..=8)
+  machines = rack_of(20, "r1", first: 0).map(latest => active(latest))
+  by_turn = List.filled_by(want - 1, at => at)
+  lists = List.filled_by(
+    2 * (20 - by_turn.size),
+    luck => choose(machines, machine(99), start, luck, want),
+  )
+  for at in by_turn.size..20 { expect lists.count(list => list == by_turn + [at]) == 2 }
+}
+
 test "other racks make up for a small one" {
   machines = rack_of(20, "r2", first: 0) + rack_of(2, "r1", first: 20)
   expect choose_from(machines, machine(99), 1) == [20, 21, 0, 2, 3, 4, 5, 1]

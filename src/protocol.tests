@@ -212,6 +212,9 @@ fn near_list(sequence: Int, names: Str) -> Text {
 
 test "machines ask for shorter lists, and the peers that are left off keep their places" {
   var server = Server { tracker: Tracker(10, stuck_after: 4), tokens: Tokens(start) }
+
+  // Each draw falls on the peer that's next in line, so that the lists show the whole queue.
+  for _ in 0..11 { Random.below.answer_next(0) }
   expect server.ask_at(60s, "announce w a r1 7101 1 500 3") == "peers w 1 10\n"
   expect server.ask_at(60s, "announce w b r1 7102 1 500 3") == near_list(1, "a")
   expect server.ask_at(60s, "announce w c r1 7103 1 500 1") == near_list(1, "b")
@@ -236,7 +239,7 @@ test "machines ask for shorter lists, and the peers that are left off keep their
     == "progress w downloading=4 finished=1 completed=1 left=1900 stuck=0 lost=0\n"
 }
 
-test "in a large rack, lists of 7, 08 and the usual size have no machine in common" {
+test "in a large rack, lists of 7, 08 and the usual size only repeat a machine by a draw" {
   var server = Server { tracker: Tracker(10, stuck_after: 4), tokens: Tokens(start) }
   for i in 0..100 {
     _ = server.ask_at(50s, "announce p m{i.zero_pad(3)} r {7000 + i} 1 5")
@@ -246,10 +249,24 @@ test "in a large rack, lists of 7, 08 and the usual size have no machine in comm
   for (want, size) in [(" 7", 7), (" 08", 8), ("", 8)] {
     reply = server.ask_at(60s, "announce p m000 r 7000 2 5{want}")
     expect reply.starts_with("peers p 2 10\n") and reply.lines().size == 1 + size
-    for line in reply.lines()[1..] { listed.add(line.cut(' ').0) }
+    names = reply.lines()[1..].map(line => copy line.cut(' ').0)
+    expect Set.of(names).size == size
+    for place, name in names { expect listed.add(name) or place == size - 1 }
+  }
+}
+
+test "a drawn place uses up a turn, so the peer that was left off comes first next time" {
+  var server = Server { tracker: Tracker(10, stuck_after: 4), tokens: Tokens(start) }
+  for joiner in ["a r 7101", "b r 7102", "c r 7103"] {
+    expect server.ask_at(60s, "announce w {joiner} 1 0") == "peers w 1 10\n"
   }
 
-  expect listed.size == 7 + 8 + 8
+  (first_draw, second_draw, first, second) =
+    each((0, 0, "a b", "c a"), (0, 1, "a b", "c b"), (1, 0, "a c", "b a"), (1, 1, "a c", "b c"))
+  Random.below.answer_next(first_draw)
+  expect server.ask_at(60s, "announce w x r 7104 1 5 2") == near_list(1, first)
+  Random.below.answer_next(second_draw)
+  expect server.ask_at(60s, "announce w x r 7104 1 5 2") == near_list(1, second)
 }
 
 // Machines m0, m1 and so on join one rack, with only m0 finished, and then keep to one order.
@@ -442,10 +459,10 @@ fn ModelSwarm.check_list(edit self, asker: Report, lines: [Str], now: Duration) 
   for place, line in lines {
     at = waiting.find_where(peer => peer.line_for(asker) == line) else panic("unexpected: {line}")
     partner = waiting.remove(at).report
-    if has_far_peer and place == lines.size - 1 {
-      expect partner.rack != asker.rack
+    if place == lines.size - 1 {
+      expect (partner.rack != asker.rack) == has_far_peer
     } else {
-      // The peer that was drawn for the last place is out of the running for the others.
+      // A peer that was drawn from another rack is out of the running for the other places.
       rivals = waiting.filter(peer => not has_far_peer or lines.last() != peer.line_for(asker)[..])
       expect rivals.all(rival => @rank(asker, partner) <= @rank(asker, rival.report))
     }

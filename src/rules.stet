@@ -75,19 +75,15 @@ pub spec fn is_full_list(
     and list.all_distinct(partner => partner.name)
 }
 
-// The last place is drawn by lot, if it goes to another rack. The rest are given in turn.
-pub spec fn places_in_turn(list: [Partner]) -> Int {
-  if list.size > 0 and not list[list.size - 1].is_near { list.size - 1 } else { list.size }
-}
-
-// Whoever has priority over a partner is ahead of it on the list, or else was drawn by lot.
+// Every place but the last is given in turn. Whoever has priority over its partner is ahead of it
+// on the list, or else was drawn from another rack for the last place.
 pub spec fn is_in_turn(
   list: [Partner],
   machines: [Machine],
   asker: Announcement,
   now: MonotonicTime,
 ) -> Bool {
-  every place in 0..places_in_turn(list) {
+  every place in 0..list.size - 1 {
     every listed in machines {
       every peer in machines {
         if listed.latest.name == list[place].name
@@ -95,7 +91,7 @@ pub spec fn is_in_turn(
             and has_priority(asker, peer, listed) {
           any other in 0..list.size {
             list[other].name == peer.latest.name
-              and (other < place or other >= places_in_turn(list))
+              and (other < place or (other == list.size - 1 and not list[other].is_near))
           }
         }
       }
