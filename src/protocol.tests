@@ -118,6 +118,27 @@ test "a page has as many machines as fit, and the next begins after any name" {
   expect server.ask(localhost, "machines nope lost") == "machines nope lost end\n"
 }
 
+test "a page's first line ends with the LAST that it answers, which counts toward its size" {
+  var server = Server()
+  for i in 0..100 {
+    _ = server.ask_at(50s, "announce p m{i.zero_pad(3)} r {7000 + i} 1 5")
+  }
+
+  expect server.ask_at(60s, "machines p all m099") == "machines p all end m099\n"
+  expect server.ask_at(60s, "racks p r") == "racks p end r\n"
+  expect server.ask_at(60s, "racks nope end") == "racks nope end end\n"
+  expect server.ask_at(60s, "releases zz") == "releases end zz\n"
+
+  lines =
+    List.filled_by(100, i => "m{i.zero_pad(3)} r 127.0.0.1:{7000 + i} moving left=5 idle=10\n")
+  expect server.ask_at(60s, "machines p all") == "machines p all more\n{lines[..27].join("")}"
+  last = "m027" + "x".repeat(19)
+  full = server.ask_at(60s, "machines p all {last}")
+  expect full == "machines p all more {last}\n{lines[28..55].join("")}" and full.size == 1232
+  expect server.ask_at(60s, "machines p all {last}x")
+    == "machines p all more {last}x\n{lines[28..54].join("")}"
+}
+
 test "racks come a page at a time, and what they lack adds up exactly" {
   var server = Server()
   for i in 0..60 {
