@@ -331,6 +331,39 @@ test page_of {
   [1000, 300, 1] => ("x more", 1007)
 }
 
+// The request that a report answers, as a client can tell from its first line alone.
+fn request_behind(reply: Str) -> Text {
+  words = reply.lines()[0].split(' ').list()
+  match words {
+    ["progress", release, ..] => "progress {release}"
+    ["releases", "end" | "more", ..] => (words[..1] + words[2..]).join(" ")
+    ["racks", _, "end" | "more", ..] => (words[..2] + words[3..]).join(" ")
+    ["machines", _, _, "end" | "more", ..] => (words[..3] + words[4..]).join(" ")
+    else => panic("not a report: {reply}")
+  }
+}
+
+test "every report names its whole request, so it can't pass for the reply to another" (
+  release: Name,
+  which: Which,
+  last: Name,
+) {
+  // Reports are empty, fit on one page or need several.
+  var server = Server()
+  for i in 0..each(0, 2, 40) {
+    _ = server.ask(localhost, "announce {release} m{i} r{i} {7000 + i} 1 5")
+    _ = server.ask(localhost, "announce v{i} m r 8000 1 5")
+  }
+
+  expect request_behind(server.ask(localhost, "progress {release}")) == "progress {release}"
+  for report in ["releases", "racks {release}", "machines {release} {which_word(which)}"] {
+    for ending in ["", " {last}", " end", " more", " {"m".pad_end(80, '0')}"] {
+      reply = server.ask(localhost, report + ending)
+      expect request_behind(reply) == report + ending and reply.size <= 1232
+    }
+  }
+}
+
 type Newcomer = Int where 0 <= it < 60
 data Change { id: Newcomer, left: Few, pause_in_minutes: Few }
 
