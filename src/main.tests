@@ -211,8 +211,8 @@ test "every swarm's progress is listed, a page at a time" {
       i => "progress v{i} downloading=1 finished=0 completed=0 left={i} stuck=0 lost=0\n",
     )
     expect send("a", "releases") == "releases more\n{lines[1..7].join("")}"
-    expect send("a", "releases v6") == "releases end\n{lines[7]}"
-    expect send("a", "releases v1") == "releases end\n{lines[2..].join("")}"
+    expect send("a", "releases v6") == "releases end v6\n{lines[7]}"
+    expect send("a", "releases v1") == "releases end v1\n{lines[2..].join("")}"
   })
 }
 

@@ -1,7 +1,7 @@
 // Reads requests and writes replies. Each is one datagram of text, as README.md describes.
 import addr { Addr, Endpoint }
 import codec
-import ./machine { Announcement, Name, State }
+import ./machine { Announcement, Name, State, max_name_size }
 import ./partners { Want, max_partners }
 import ./reports { Rack, Status, Tally, Which }
 import ./swarm { Partner, Progress }
@@ -12,12 +12,15 @@ const token_digits = 16
 const max_reply_size = 1232  // Any more, and a reply could be fragmented.
 const releases_per_page = 6  // This many of the longest lines fit.
 
+// A request's LAST, or "" if it has none.
+type Cursor = Text where it.size <= max_name_size
+
 type Request =
   | announce(release: Name, announcement: Announcement, want: Want)
   | progress(release: Name)
-  | releases(after: Text)
-  | machines(release: Name, which: Which, after: Text)
-  | racks(release: Name, after: Text)
+  | releases(after: Cursor)
+  | machines(release: Name, which: Which, after: Cursor)
+  | racks(release: Name, after: Cursor)
 
 // A machine gives only its port. The address is the datagram's, so it can't name another host.
 fn parse_endpoint(sender: Addr, port: Str) -> Endpoint? {
@@ -106,12 +109,17 @@ fn rack_line(rack: Rack) -> Text {
   "{rack.name} {counts} left={bytes_left}\n"
 }
 
+// A page's first line repeats its whole request, so that a late page can't pass for another.
+fn heading(subject: Str, ending: Str, after: Str) -> Text {
+  if after.is_empty() { "{subject} {ending}\n" } else { "{subject} {ending} {after}\n" }
+}
+
 // Writes as many of the items' lines as fit in a reply, and says whether that's all of them.
-fn page<T>(subject: Str, items: [T], line_for: fn(T) -> Text) -> Text {
-  proved require subject.size + " more\n".size <= 1232
+fn page<T>(subject: Str, after: Str, items: [T], line_for: fn(T) -> Text) -> Text {
+  proved require subject.size + " more \n".size + after.size <= 1232
   claim result.size <= 1232
 
-  (end, more) = ("{subject} end\n", "{subject} more\n")
+  (end, more) = (heading(subject, "end", after), heading(subject, "more", after))
   var lines = ""
   for at, item in items {
     line = line_for(item)
@@ -127,12 +135,8 @@ fn page<T>(subject: Str, items: [T], line_for: fn(T) -> Text) -> Text {
 
 fn releases_page(tracker: Tracker, after: Str, now: MonotonicTime) -> Text {
   releases = tracker.releases_after(after)
-  var reply: Text = if releases.size > releases_per_page {
-    "releases more\n"
-  } else {
-    "releases end\n"
-  }
-
+  ending = if releases.size > releases_per_page { "more" } else { "end" }
+  var reply = heading("releases", ending, after)
   for release in releases.first_items(releases_per_page) {
     reply.add(progress_line(release, tracker.progress(release, now)))
   }
@@ -191,10 +195,10 @@ fn carry_out(edit tracker: Tracker, request: Request, now: MonotonicTime) -> Tex
     :releases(after) => releases_page(tracker, after, now)
     :machines(release, which, after) => {
       statuses = tracker.machines_after(release, which, after, now)
-      page("machines {release} {which_word(which)}", statuses, machine_line)
+      page("machines {release} {which_word(which)}", after, statuses, machine_line)
     }
     :racks(release, after) =>
-      page("racks {release}", tracker.racks_after(release, after, now), rack_line)
+      page("racks {release}", after, tracker.racks_after(release, after, now), rack_line)
   }
 }
 

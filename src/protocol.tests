@@ -80,7 +80,7 @@ test "a page of releases fits when every number is at its largest" {
   }
 
   line = progress_line("v".repeat(80), largest)
-  expect "releases more\n".size + releases_per_page * line.size <= 1232
+  expect "releases more {"u".repeat(80)}\n".size + releases_per_page * line.size <= 1232
 }
 
 const localhost = Addr.v4(0x7f00_0001)
@@ -111,10 +111,10 @@ test "a page has as many machines as fit, and the next begins after any name" {
   first = server.ask(localhost, "machines p all")
   expect first == "machines p all more\n{lines[..28].join("")}" and first.size == 1224
   expect server.ask(localhost, "machines p all m027x")
-    == "machines p all more\n{lines[28..56].join("")}"
+    == "machines p all more m027x\n{lines[28..56].join("")}"
   expect server.ask(localhost, "machines p all m071")
-    == "machines p all end\n{lines[72..].join("")}"
-  expect server.ask(localhost, "machines p all m099") == "machines p all end\n"
+    == "machines p all end m071\n{lines[72..].join("")}"
+  expect server.ask(localhost, "machines p all m099") == "machines p all end m099\n"
   expect server.ask(localhost, "machines nope lost") == "machines nope lost end\n"
 }
 
@@ -149,7 +149,7 @@ test "racks come a page at a time, and what they lack adds up exactly" {
   counts = "moving=3 stuck=0 lost=0 finished=0 retired=0 left=27670116110564327421"
   lines = List.filled_by(20, i => "r{i.zero_pad(2)} {counts}\n")
   expect server.ask(localhost, "racks v") == "racks v more\n{lines[..16].join("")}"
-  expect server.ask(localhost, "racks v r15") == "racks v end\n{lines[16..].join("")}"
+  expect server.ask(localhost, "racks v r15") == "racks v end r15\n{lines[16..].join("")}"
   expect server.ask(localhost, "racks nope") == "racks nope end\n"
 }
 
@@ -197,7 +197,7 @@ test "a rollout is followed through every state" {
   expect server.ask_at(40s, "releases") == "releases end\n{progress}"
   r1 = "r1 moving=1 stuck=0 lost=0 finished=0 retired=1 left=200\n"
   r2 = "r2 moving=0 stuck=1 lost=1 finished=0 retired=0 left=500\n"
-  expect server.ask_at(40s, "racks v r1") == "racks v end\n{r2}"
+  expect server.ask_at(40s, "racks v r1") == "racks v end r1\n{r2}"
   expect server.ask_at(40s, "racks v") == "racks v end\n{r1}{r2}"
 
   expect server.ask_at(45s, "announce v b r2 7003 0 100") == "stale v 0 1\n"
@@ -317,7 +317,7 @@ test "eight machines in a rack that ask for two partners in a fixed order all re
 
 // Returns the heading of a page whose lines have these sizes, and its size.
 fn page_of(sizes: List<Int>) -> (Text, Int) {
-  reply = page("x", sizes, size => "\n".pad_start(size))
+  reply = page("x", "", sizes, size => "\n".pad_start(size))
   (copy reply.lines()[0], reply.size)
 }
 
@@ -616,6 +616,8 @@ fn Model.machine_line(self, known: Known) -> Text {
   "m{id} r{rack} 10.0.0.{known.host}:7000 {@state(known)} left={left} idle={idle}\n"
 }
 
+fn end_after(last: Str) -> Text { "end {last}".trim() }
+
 // These swarms are small enough for one page.
 fn Model.check_machines(edit self, edit server: Server, release: Int, which: Str, last: Str) {
   reply = @ask(edit server, 0, "machines v{release} {which} {last}")
@@ -627,12 +629,12 @@ fn Model.check_machines(edit self, edit server: Server, release: Int, which: Str
     )
     .filter(each => "m{each.report.id}" > last)
     .map(each => @machine_line(each))
-  expect reply == "machines v{release} {which} end\n{lines.sorted().join("")}"
+  expect reply == "machines v{release} {which} {end_after(last)}\n{lines.sorted().join("")}"
 }
 
 fn Model.check_racks(edit self, edit server: Server, release: Int, last: Str) {
   reply = @ask(edit server, 0, "racks v{release} {last}")
-  var expected = "racks v{release} end\n"
+  var expected = "racks v{release} {end_after(last)}\n"
   for rack in 0..3 {
     members = @reported(release).filter(each => each.report.rack == rack)
     if members.is_empty() or "r{rack}" <= last { continue }

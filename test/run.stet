@@ -88,11 +88,12 @@ fn roll_out(edit client: Client) {
 fn Client.read_pages(edit self, request: Str) -> List<Text> {
   var lines = List<Text>()
   loop {
-    page = @ask("{request} {(lines.last() else "").cut(' ').0}")
+    last = lines.last().map(line => " {line.cut(' ').0}") else ""
+    page = @ask(request + last)
     check(page.size <= 1232, page)
     for line in page.lines()[1..] { lines.push(line) }
-    if page.starts_with("{request} end\n") { return lines }
-    check(page.starts_with("{request} more\n") and page.lines().size > 1, page)
+    if page.starts_with("{request} end{last}\n") { return lines }
+    check(page.starts_with("{request} more{last}\n") and page.lines().size > 1, page)
   }
 }
 
