@@ -225,6 +225,25 @@ test "a rollout is followed through every state" {
     """
 }
 
+test "a download that keeps starting over is stuck until it passes its best" {
+  var server = Server { tracker: Tracker(10, stuck_after: 4), tokens: Tokens(start) }
+  for i, left in [1000, 900, 1000, 900, 1000] {
+    _ = server.ask_at(60s + 10s * i, "announce e a r 7001 {i + 1} {left}")
+  }
+
+  for (time, numbers, status) in [
+    (110s, "6 900", "stuck left=900 idle=40"),
+    (115s, "7 899", "moving left=899 idle=0"),
+    (120s, "8 0", "finished left=0 idle=0"),
+    (125s, "9 1000", "moving left=1000 idle=0"),
+    (130s, "10 950", "moving left=950 idle=0"),
+  ] {
+    _ = server.ask_at(time, "announce e a r 7001 {numbers}")
+    expect server.ask_at(time, "machines e all")
+      == "machines e all end\na r 127.0.0.1:7001 {status}\n"
+  }
+}
+
 // The reply that lists these partners in one rack. Machine a is at port 7101, b at 7102 and so on.
 fn near_list(sequence: Int, names: Str) -> Text {
   lines = names.words().map(name => "{name} 127.0.0.1:{7101 + Int(name[0] - 'a')} near\n")
