@@ -244,6 +244,33 @@ test "a download that keeps starting over is stuck until it passes its best" {
   }
 }
 
+type Amount = Int where 1 <= it <= 5
+data Attempt { above_best: Few, rack: Few, port: Few, pause_in_minutes: Few }
+
+test "a machine that gets no closer to finishing becomes stuck, whatever else it does" (
+  earlier_lefts: List<Few>,
+  best: Amount,
+  attempts: List<Attempt>,
+) {
+  // Whatever it did before, it finishes, and then begins the download that gets nowhere.
+  var server = Server { tracker: Tracker(30, stuck_after: 4), tokens: Tokens(start) }
+  lefts = earlier_lefts.map(left => Int(left)) + [0, best]
+  for sequence, left in lefts {
+    _ = server.ask(localhost, "announce v a r 7000 {sequence} {left}")
+  }
+
+  var elapsed = 0s
+  for at, attempt in attempts {
+    Attempt { above_best, rack, port, pause_in_minutes } = attempt
+    elapsed += 1m * pause_in_minutes
+    left = best + above_best
+    _ = server.ask_at(elapsed, "announce v a r{rack} 700{port} {lefts.size + at} {left}")
+    state = if elapsed >= 2m { "stuck" } else { "moving" }
+    expect server.ask_at(elapsed, "machines v all")
+      .ends_with(" {state} left={left} idle={elapsed.seconds()}\n")
+  }
+}
+
 // The reply that lists these partners in one rack. Machine a is at port 7101, b at 7102 and so on.
 fn near_list(sequence: Int, names: Str) -> Text {
   lines = names.words().map(name => "{name} 127.0.0.1:{7101 + Int(name[0] - 'a')} near\n")
@@ -490,12 +517,14 @@ fn Known.allows(self, next: Report, host: Int) -> Bool {
 }
 
 fn Known.idle(self, now: Duration) -> Duration {
-  for at in reverse 1..@history.size {
-    ((_, earlier_left), (time, left)) = (@history[at - 1], @history[at])
-    if left < earlier_left or (left > 0 and earlier_left == 0) { return now - time }
+  lefts = @history.map(((_, left)) => left)
+  var began = 0, restarted = 0
+  for at in 1..lefts.size {
+    if lefts[at] > 0 and lefts[at - 1] == 0 { began = at }
+    if lefts[began..at].all(earlier => lefts[at] < earlier) { restarted = at }
   }
 
-  now - @history[0].0
+  now - @history[restarted].0
 }
 
 fn Model.state(self, known: Known) -> Str {
