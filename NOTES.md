@@ -16,6 +16,7 @@
 13. A peer that isn't on the list keeps its place in line.
 14. An announcement without WANT is answered like one with 8.
 15. No order of announcing keeps two useful peers in a swarm of one rack from ever being introduced.
+16. An active machine that lacks something, and gets no closer to finishing than it has been in this download, becomes stuck.
 
 ## Other rules
 - A useful partner is any other active machine in the swarm, whatever its state, unless both are finished. Apart from loopback, every address is taken to be reachable, so IPv4 and IPv6 machines are offered to each other, and so are link-local ones.
@@ -28,7 +29,7 @@
 - If another name announces the same address and port for a release, the earlier machine stops being active at once. But a new name needs a place of its own, so a full swarm refuses it until some machine is silent.
 - Of two names, the one whose new announcement arrived last has the address and port, since the sequences of different names aren't compared. So if a machine is renamed, and an announcement under its old name arrives late and for the first time, the old name stands until the machine's next one.
 - A machine leaves the reports when another name takes its address and port, even if it was already lost or retired. It stays out until an announcement of its own is accepted again, whatever becomes of that name. A download that it completed stays counted.
-- Idle time isn't restarted by a repeat, a move, lacking still more, a refused announcement, or coming back from silence or from being replaced.
+- Idle time isn't restarted by a repeat, a move, lacking still more, a refused announcement, or coming back from silence or from being replaced. None of those changes the best that a machine has to pass, either.
 - A machine that announces over loopback is only offered to others that do, since that address would lead any other host back to itself. So a build server on the tracker's host should use the host's network address. `machines` lists it for anyone who asks.
 - WANT is for one reply, and isn't remembered. It doesn't affect whether an announcement is accepted, so a repeat may ask for a different number. Nor does it affect how often the machine is offered to others, its state, its idle time or any report.
 - A new machine is first in line for a turn. Any place on a list sends a machine to the back, and its own announcements don't move it.

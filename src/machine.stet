@@ -25,7 +25,8 @@ pub type State = moving | stuck | lost | finished | retired
 pub data Machine {
   latest: Announcement,
   active_until: MonotonicTime,
-  idle_since: MonotonicTime,  // when it joined, last got further or began another download
+  least_left: ByteCount,  // the least that it has lacked in this download
+  idle_since: MonotonicTime,  // when it first lacked that little
   last_turn: Int = 0,  // the number of the latest introduction to it, or 0 if there's been none
   is_replaced: Bool = false,  // whether another name has announced its endpoint since it did
 }
@@ -43,8 +44,9 @@ pub fn Machine.state(self, now: MonotonicTime, max_idle: Duration) -> State? {
   if now - @idle_since >= max_idle { :stuck } else { :moving }
 }
 
+// Making up lost ground doesn't count, or a download that keeps starting over would never be stuck.
 pub fn Machine.is_idle_time_restarted_by(self, announcement: Announcement) -> Bool {
-  announcement.left < @latest.left or (@latest.is_finished() and not announcement.is_finished())
+  announcement.left < @least_left or (@latest.is_finished() and not announcement.is_finished())
 }
 
 // Whether an announcement under this machine's name could undo something that came after it. Two

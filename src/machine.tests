@@ -1,7 +1,8 @@
 import ./samples { machine, start }
 
 fn joined(left: Int) -> Machine {
-  Machine { latest: machine(0, left: left), active_until: start + 90s, idle_since: start }
+  latest = machine(0, left: left)
+  Machine { latest, active_until: start + 90s, least_left: left, idle_since: start }
 }
 
 test "a download is stuck from exactly the idle limit, and lost from exactly the timeout" {

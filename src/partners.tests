@@ -5,7 +5,13 @@ fn rack_of(size: Int, rack: Str, first: Int) -> List<Announcement> {
 }
 
 fn active(latest: Announcement, last_turn: Int = 0) -> Machine {
-  Machine { latest, last_turn, active_until: start + 90s, idle_since: start }
+  Machine {
+    latest,
+    last_turn,
+    active_until: start + 90s,
+    least_left: latest.left,
+    idle_since: start,
+  }
 }
 
 fn choose_from(announcements: [Announcement], asker: Announcement, luck: Size) -> List<Size> {

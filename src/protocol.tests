@@ -214,11 +214,11 @@ test "a rollout is followed through every state" {
   _ = server.ask_at(46s, "announce v builder r1 7001 2 50")
   _ = server.ask_at(46s, "announce v c2 r3 7004 1 0")
   expect server.ask_at(46s, "progress v")
-    == "progress v downloading=3 finished=1 completed=0 left=849 stuck=0 lost=0\n"
+    == "progress v downloading=3 finished=1 completed=0 left=849 stuck=1 lost=0\n"
   expect server.ask_at(46s, "machines v all") == """
     machines v all end
     a r1 127.0.0.1:7002 moving left=200 idle=26
-    b r2 127.0.0.1:7003 moving left=599 idle=0
+    b r2 127.0.0.1:7003 stuck left=599 idle=46
     builder r1 127.0.0.1:7001 moving left=50 idle=0
     c2 r3 127.0.0.1:7004 finished left=0 idle=0
 

@@ -214,8 +214,8 @@ pub spec fn has_counted(
   }
 }
 
-// Only the announcer's idle time can restart, and only if it's new, has got further or has begun
-// another download.
+// Only the announcer's idle time can restart, and only if it's new, has begun another download or
+// lacks less than it ever has in this one.
 pub spec fn has_timed_idleness(
   announcement: Announcement,
   before: [Machine],
@@ -228,16 +228,24 @@ pub spec fn has_timed_idleness(
         earlier.latest.name == each.latest.name
           and each.idle_since
             == if restarts(announcement, earlier) { now } else { earlier.idle_since }
+          and each.least_left == least_left_after(announcement, earlier)
       }
     } else {
-      each.idle_since == now
+      each.idle_since == now and each.least_left == announcement.left
     }
   }
 }
 
+// The least of all that a machine has announced since it joined or began another download.
+spec fn least_left_after(announcement: Announcement, earlier: Machine) -> Int {
+  if announcement.name != earlier.latest.name { return earlier.least_left }
+  if earlier.latest.left == 0 { return announcement.left }
+  min(announcement.left, earlier.least_left)
+}
+
 spec fn restarts(announcement: Announcement, earlier: Machine) -> Bool {
   announcement.name == earlier.latest.name
-    and (announcement.left < earlier.latest.left
+    and (announcement.left < earlier.least_left
       or (announcement.left > 0 and earlier.latest.left == 0))
 }
 

@@ -36,6 +36,7 @@ pub type Swarm {
   claim @turn_count >= 0
   claim every each in @machines { each.last_turn <= @turn_count }
   claim every each in @machines { each.active_until <= @active_until }
+  claim every each in @machines { each.least_left <= each.latest.left }
   claim @counted.all_distinct(name => name)
   claim @counted.size <= 10_000
 
@@ -138,13 +139,21 @@ fn Swarm.record(edit self, announcement: Announcement, now: MonotonicTime) {
     Machine { latest, last_turn, .. } = @machines[at]
     is_restarted = @machines[at].is_idle_time_restarted_by(announcement)
     idle_since = if is_restarted { now } else { @machines[at].idle_since }
+    least_left = if is_restarted { announcement.left } else { @machines[at].least_left }
     if announcement.is_finished() and not latest.is_finished() and @counted.size < max_counted {
       @counted.push_unique(announcement.name)
     }
 
-    @machines[at] = Machine { latest: announcement, active_until, idle_since, last_turn }
+    @machines[at] = Machine {
+      latest: announcement,
+      active_until,
+      least_left,
+      idle_since,
+      last_turn,
+    }
   } else {
-    @machines.push(Machine { latest: announcement, active_until, idle_since: now })
+    least_left = announcement.left
+    @machines.push(Machine { latest: announcement, active_until, least_left, idle_since: now })
   }
 }
 
