@@ -167,6 +167,45 @@ test "a replaced machine is in no report until it announces again, and keeps its
     == "machines v unfinished end\na r1 127.0.0.1:7001 stuck left=500 idle=300\n"
 }
 
+// test/run.stet does the same with 5,000 machines.
+test "in a full swarm, a repeat under a forgotten name doesn't undo a renamed machine's finish" {
+  tracker = Tracker(10, stuck_after: 4, limits: Limits { max_machines_per_release: 5 })
+  var server = Server { tracker, tokens: Tokens(start) }
+  for i in 0..3 { _ = server.ask_at(60s, "announce f m{i} r {10_000 + i} 1 0") }
+  for words in ["old r 7000 1 500", "new r 7000 2 0", "extra r 7001 1 0", "m0 r 10001 2 0"] {
+    expect server.ask_at(60s, "announce f {words}").starts_with("peers f ")
+  }
+
+  expect server.ask_at(60s, "announce f old r 7000 1 500") == "stale f 1 2\n"
+  expect server.ask_at(60s, "announce f m2 r 10002 2 0") == "peers f 2 10\n"
+  expect server.ask_at(60s, "machines f all m999")
+    == "machines f all end m999\nnew r 127.0.0.1:7000 finished left=0 idle=0\n"
+}
+
+test "a name needs a higher sequence to take an address and port, even from a silent machine" {
+  var server = Server { tracker: Tracker(10, stuck_after: 4), tokens: Tokens(start) }
+  expect server.ask_at(60s, "announce h new r 7000 2 0") == "peers h 2 10\n"
+  expect server.ask_at(60s, "announce h old r 7000 1 5") == "stale h 1 2\n"
+  expect server.ask_at(60s, "announce h old r 7000 2 5") == "stale h 2 2\n"
+  expect server.ask_at(60s, "announce h old r 7000 3 5") == "peers h 3 10\n"
+  expect server.ask_at(60s, "announce h new r 7000 2 0") == "stale h 2 3\n"
+  expect server.ask_at(60s, "announce h new r 7000 4 0") == "peers h 4 10\n"
+
+  expect server.ask_at(130s, "machines h all")
+    == "machines h all end\nnew r 127.0.0.1:7000 retired left=0 idle=70\n"
+  expect server.ask_at(130s, "announce h third r 7000 1 5") == "stale h 1 4\n"
+  expect server.ask_at(130s, "announce h third r 7000 5 5") == "peers h 5 10\n"
+}
+
+test "a stale announcement is told so even if there's no room, and takes no silent one's place" {
+  tracker = Tracker(10, stuck_after: 4, limits: Limits { max_machines_per_release: 1 })
+  var server = Server { tracker, tokens: Tokens(start) }
+  _ = server.ask_at(0s, "announce f new r 7000 2 0")
+  time = each(0s, 30s)
+  expect server.ask_at(time, "announce f old r 7000 1 5") == "stale f 1 2\n"
+  expect server.ask_at(time, "machines f all").starts_with("machines f all end\nnew ")
+}
+
 test "a rollout is followed through every state" {
   var server = Server { tracker: Tracker(10, stuck_after: 4), tokens: Tokens(start) }
   for joiner in ["builder r1 7001 1 0", "a r1 7002 1 500", "b r2 7003 1 500", "c r2 7004 1 500"] {

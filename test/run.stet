@@ -120,8 +120,28 @@ fn page_through_reports(edit client: Client) {
   }
 }
 
+// A full swarm forgets a renamed machine's old name, and then a repeat arrives under that name.
+fn repeat_forgotten_name(edit client: Client) {
+  for machine in 0..machine_count - 2 {
+    _ = client.ask("announce v2 m{machine} r {10_000 + machine} 1 0")
+  }
+
+  for words in ["old r 7000 1 500", "new r 7000 2 0", "extra r 7001 1 0", "m0 r 10001 2 0"] {
+    reply = client.ask("announce v2 {words}")
+    check(reply.starts_with("peers v2 "), reply)
+  }
+
+  refusal = client.ask("announce v2 old r 7000 1 500")
+  check(refusal == "stale v2 1 2\n", refusal)
+  list = client.ask("announce v2 m2 r 10002 2 0")
+  check(list == "peers v2 2 3600\n", list)
+  page = client.ask("machines v2 all m999")
+  expected = "machines v2 all end m999\nnew r 127.0.0.1:7000 finished left=0 idle="
+  check(page.starts_with(expected) and page.lines().size == 2, page)
+}
+
 fn fill_with_releases(edit client: Client) {
-  for number in 2..release_count { _ = client.announce("v{number}", 0, sequence: 1, left: 1) }
+  for number in 3..release_count { _ = client.announce("v{number}", 0, sequence: 1, left: 1) }
   refusal = client.announce("extra", 0, sequence: 1, left: 1)
   check(refusal == "full extra 1\n", refusal)
 
@@ -153,6 +173,7 @@ fn main() {
   send_odd_datagrams(edit client)
   roll_out(edit client)
   page_through_reports(edit client)
+  repeat_forgotten_name(edit client)
   fill_with_releases(edit client)
   if exec.stop(server, :term, 10s) is not :exited(0) { panic("the tracker didn't stop cleanly") }
 }
