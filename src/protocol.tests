@@ -206,6 +206,40 @@ test "a stale announcement is told so even if there's no room, and takes no sile
   expect server.ask_at(time, "machines f all").starts_with("machines f all end\nnew ")
 }
 
+// The renamed machine lacks 100 less its sequence, so its line shows which announcement stands.
+type Arrival = renamed(name: Few, sequence: Id) | neighbor(Few) | silence
+
+test "while a machine is remembered, no older announcement under any name takes its place" (
+  arrivals: List<Arrival>,
+) {
+  limits = Limits { max_machines_per_release: each(2, 3, 100) }
+  var server = Server { tracker: Tracker(30, 10, limits), tokens: Tokens(start) }
+  var newest: (Int, Int)? = none  // the name and sequence that should stand at port 7000
+  for arrival in arrivals + arrivals {
+    match arrival {
+      :renamed(name, sequence) => {
+        reply = server.ask(localhost, "announce v m{name} r 7000 {sequence} {100 - sequence}")
+        is_newer = sequence > (newest?.1 else -1)
+        if is_newer and reply.starts_with("peers ") { newest = (name, sequence) }
+        expect reply.starts_with("stale ") or is_newer or newest == (name, sequence)
+      }
+      :neighbor(id) => {
+        _ = server.ask(localhost, "announce v n{id} r 800{id} 1 0")
+
+        // It may need a silent machine's place.
+        if not server.ask(localhost, "machines v all").contains(":7000 ") { newest = none }
+      }
+      :silence => server.now += 90s
+    }
+
+    if newest is some((name, sequence)) {
+      report = server.ask(localhost, "machines v unfinished")
+      expect report.lines().size == 2 and report.lines()[1].starts_with("m{name} ")
+      expect report.contains(" left={100 - sequence} ")
+    }
+  }
+}
+
 test "a rollout is followed through every state" {
   var server = Server { tracker: Tracker(10, stuck_after: 4), tokens: Tokens(start) }
   for joiner in ["builder r1 7001 1 0", "a r1 7002 1 500", "b r2 7003 1 500", "c r2 7004 1 500"] {
@@ -651,17 +685,21 @@ fn Model.check_report(edit self, edit server: Server, release: Int, report: Repo
   host = other_host else id
   request = "announce v{release} m{id} r{rack} 7000 {sequence} {left}"
   reply = @ask(edit server, host, if want is some(most) { "{request} {most}" } else { request })
+  own = @swarms.get(release)?.known.values().filter(each => each.report.id == id) else []
+  rivals = @reported(release).filter(each => each.host == host and each.report.id != id)
+  if own.any(each => not each.allows(report, host))
+      or rivals.any(each => sequence <= each.report.sequence) {
+    latest = (own + rivals).map(each => each.report.sequence).max() else panic("there is one")
+    expect reply == "stale v{release} {sequence} {latest}\n"
+    return
+  }
+
   if not @make_room(release, id) {
     expect reply == "full v{release} {sequence}\n"
     return
   }
 
   edit found = @swarms[release]
-  if found.known.get(id) is some(earlier) and not earlier.allows(report, host) {
-    expect reply == "stale v{release} {sequence} {earlier.report.sequence}\n"
-    return
-  }
-
   for _, edit each in found.known {
     if each.host == host { each.has_lost_host = true }
     if each.host == host and @now < each.silent_at { each.silent_at = @now }

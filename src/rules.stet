@@ -140,6 +140,20 @@ pub spec fn is_stale(announcement: Announcement, machines: [Machine]) -> Bool {
   }
 }
 
+// A name only takes an address and port from another machine by a higher sequence.
+pub spec fn has_kept_endpoints(before: [Machine], after: [Machine]) -> Bool {
+  every earlier in before {
+    every each in after {
+      if not earlier.is_replaced
+          and not each.is_replaced
+          and each.latest.endpoint == earlier.latest.endpoint
+          and each.latest.name != earlier.latest.name {
+        each.latest.sequence > earlier.latest.sequence
+      }
+    }
+  }
+}
+
 pub spec fn has_no_room(machines: [Machine], limit: Int, name: Name, now: MonotonicTime) -> Bool {
   machines.size == limit
     and every each in machines { each.latest.name != name and now < each.active_until }

@@ -37,6 +37,14 @@ pub type Swarm {
   claim every each in @machines { each.last_turn <= @turn_count }
   claim every each in @machines { each.active_until <= @active_until }
   claim every each in @machines { each.least_left <= each.latest.left }
+  // At most one machine is in some state at any address and port.
+  claim every each in @machines {
+    every other in @machines {
+      if each.latest.endpoint == other.latest.endpoint and each.latest.name != other.latest.name {
+        each.is_replaced or other.is_replaced
+      }
+    }
+  }
   claim @counted.all_distinct(name => name)
   claim @counted.size <= 10_000
 
@@ -101,6 +109,7 @@ fn Swarm.record(edit self, announcement: Announcement, now: MonotonicTime) {
     rules.has_timed_idleness(announcement, old @machines, @machines, now)
   }
 
+  claim rules.has_kept_endpoints(old @machines, @machines)
   claim every each in @machines { rules.has_kept_turn(each, old @machines) }
 
   // The useful peers are the same as before.
@@ -216,6 +225,8 @@ pub fn Swarm.announce(
   claim if succeeds {
     rules.has_timed_idleness(announcement, old @machines, @machines, now)
   }
+
+  claim rules.has_kept_endpoints(old @machines, @machines)
 
   // A repeat counts for nothing.
   claim if (old @machines).any(each => each.latest == announcement) { @counted == old @counted }

@@ -157,6 +157,8 @@ pub fn Tracker.announce(
     rules.has_timed_idleness(announcement, before, @machines(release), now)
   }
 
+  claim rules.has_kept_endpoints(before, @machines(release))
+
   claim if before.any(each => each.latest == announcement) {
     @counted(release) == (old self).counted(release)
   }
