@@ -17,17 +17,18 @@
 14. An announcement without WANT is answered like one with 8.
 15. No order of announcing keeps two useful peers in a swarm of one rack from ever being introduced.
 16. An active machine that lacks something, and gets no closer to finishing than it has been in this download, becomes stuck.
+17. A name never takes an address and port from another machine without a higher sequence than that machine's latest.
 
 ## Other rules
 - A useful partner is any other active machine in the swarm, whatever its state, unless both are finished. Apart from loopback, every address is taken to be reachable, so IPv4 and IPv6 machines are offered to each other, and so are link-local ones.
 - A machine that had it all from the start, such as the build server, is finished but hasn't completed a download. Nor has one whose finish is the first that the swarm knows of it, because its earlier announcements were lost, late or forgotten.
 - A release's count of completed downloads stops at 10,000, because counting nobody twice means keeping every name.
 - "Evenly" means among equally near peers, so machines in racks of different sizes get different numbers of introductions. The only machine outside a large rack is on all of that rack's lists. Beside twelve racks of 40, a lone machine is on about 1 list an interval, where the average is 8. So give a build server the name of a rack that it's near.
-- Anyone who can reach the port may announce, under any name, and there's no quota for an address. One faulty client can take all 500 places for releases, or shut a name out for a day by using the highest sequence.
+- Anyone who can reach the port may announce, under any name, and there's no quota for an address. One faulty client can take all 500 places for releases, or shut a name out for a day by using the highest sequence. It can do the same to a port at its own address.
 - After a restart, swarms fill again as machines announce. Counts and idle times start again at 0, and machines that were lost or retired are unknown.
 - A machine is known by its name. If it announces from a new address, port or rack, it has moved.
-- If another name announces the same address and port for a release, the earlier machine stops being active at once. But a new name needs a place of its own, so a full swarm refuses it until some machine is silent.
-- Of two names, the one whose new announcement arrived last has the address and port, since the sequences of different names aren't compared. So if a machine is renamed, and an announcement under its old name arrives late and for the first time, the old name stands until the machine's next one.
+- If another name takes a machine's address and port for a release, the earlier machine stops being active at once. But a new name needs a place of its own, so a full swarm refuses it until some machine is silent.
+- A refused announcement isn't remembered, so a repeat of it is accepted if the machine that was in its way has since moved or been forgotten.
 - A machine leaves the reports when another name takes its address and port, even if it was already lost or retired. It stays out until an announcement of its own is accepted again, whatever becomes of that name. A download that it completed stays counted.
 - Idle time isn't restarted by a repeat, a move, lacking still more, a refused announcement, or coming back from silence or from being replaced. None of those changes the best that a machine has to pass, either.
 - A machine that announces over loopback is only offered to others that do, since that address would lead any other host back to itself. So a build server on the tracker's host should use the host's network address. `machines` lists it for anyone who asks.

@@ -49,10 +49,15 @@ pub fn Machine.is_idle_time_restarted_by(self, announcement: Announcement) -> Bo
   announcement.left < @least_left or (@latest.is_finished() and not announcement.is_finished())
 }
 
-// Whether an announcement under this machine's name could undo something that came after it. Two
-// with the same sequence may have been sent in either order, unless one has got further.
+// Whether an announcement could undo something of this machine's that came after it. Two with the
+// same sequence may have been sent in either order, unless one has got further under the same name.
 pub fn Machine.has_overtaken(self, announcement: Announcement) -> Bool {
-  if announcement.sequence != @latest.sequence { return announcement.sequence < @latest.sequence }
-  has_moved = announcement.endpoint != @latest.endpoint or announcement.rack != @latest.rack
-  @is_replaced or has_moved or announcement.left > @latest.left
+  if announcement.sequence > @latest.sequence { return false }
+
+  // Another name at its endpoint may be this machine, from before it was renamed.
+  is_at_endpoint = announcement.endpoint == @latest.endpoint and not @is_replaced
+  if announcement.name != @latest.name { return is_at_endpoint }
+
+  is_in_place = is_at_endpoint and announcement.rack == @latest.rack
+  announcement.sequence < @latest.sequence or not is_in_place or announcement.left > @latest.left
 }

@@ -157,9 +157,9 @@ test "a repeat doesn't bring back a name that's been replaced, but a new announc
     _ = send("a", "announce v1 renamed r1 7001 2 0")
     reply = send("a", "announce v1 a r1 7001 1 500")
     expect send("b", "announce v1 b r1 7002 1 0") == "peers v1 1 30\n"
-    expect reply == "stale v1 1 1\n"
+    expect reply == "stale v1 1 2\n"
     for _ in 0..2 {
-      expect send("a", "announce v1 a r1 7001 2 500") == "peers v1 2 30\nb 127.0.0.1:7002 near\n"
+      expect send("a", "announce v1 a r1 7001 3 500") == "peers v1 3 30\nb 127.0.0.1:7002 near\n"
     }
   })
 }

@@ -156,8 +156,8 @@ test "racks come a page at a time, and what they lack adds up exactly" {
 test "a replaced machine is in no report until it announces again, and keeps its idle time" {
   var server = Server()
   _ = server.ask_at(0s, "announce v a r1 7001 1 500")
-  _ = server.ask_at(100s, "announce v b r2 7001 1 0")
-  _ = server.ask_at(100s, "announce v b r2 7002 2 0")
+  _ = server.ask_at(100s, "announce v b r2 7001 2 0")
+  _ = server.ask_at(100s, "announce v b r2 7002 3 0")
   expect server.ask_at(100s, "machines v unfinished") == "machines v unfinished end\n"
   expect server.ask_at(100s, "racks v")
     == "racks v end\nr2 moving=0 stuck=0 lost=0 finished=1 retired=0 left=0\n"
@@ -195,6 +195,25 @@ test "a name needs a higher sequence to take an address and port, even from a si
     == "machines h all end\nnew r 127.0.0.1:7000 retired left=0 idle=70\n"
   expect server.ask_at(130s, "announce h third r 7000 1 5") == "stale h 1 4\n"
   expect server.ask_at(130s, "announce h third r 7000 5 5") == "peers h 5 10\n"
+}
+
+test "a refused name may have an address and port once the machine that was there has moved" {
+  var server = Server()
+  _ = server.ask(localhost, "announce v a r 7000 5 0")
+  _ = server.ask(localhost, "announce v b r 7000 6 0")
+  expect server.ask(localhost, "announce v c r 7000 1 0") == "stale v 1 6\n"
+  _ = server.ask(localhost, "announce v b r 7001 7 0")
+  expect server.ask(localhost, "announce v c r 7000 1 0") == "peers v 1 30\n"
+}
+
+test "LATEST is the higher of a name's own sequence and that of the machine at its port" {
+  (own, other) = each((5, 9), (9, 5))
+  var server = Server()
+  _ = server.ask(localhost, "announce v a r 7000 {own} 0")
+  _ = server.ask(localhost, "announce v b r 7001 {other} 0")
+  sequence = each(1, 5, 7, 9)
+  expect server.ask(localhost, "announce v a r 7001 {sequence} 0") == "stale v {sequence} 9\n"
+  expect server.ask(localhost, "announce v a r 7001 10 0") == "peers v 10 30\n"
 }
 
 test "a stale announcement is told so even if there's no room, and takes no silent one's place" {
@@ -285,7 +304,8 @@ test "a rollout is followed through every state" {
 
   _ = server.ask_at(46s, "announce v b r2 7003 3 599")
   _ = server.ask_at(46s, "announce v builder r1 7001 2 50")
-  _ = server.ask_at(46s, "announce v c2 r3 7004 1 0")
+  expect server.ask_at(46s, "announce v c2 r3 7004 1 0") == "stale v 1 2\n"
+  _ = server.ask_at(46s, "announce v c2 r3 7004 3 0")
   expect server.ask_at(46s, "progress v")
     == "progress v downloading=3 finished=1 completed=0 left=849 stuck=1 lost=0\n"
   expect server.ask_at(46s, "machines v all") == """
@@ -505,10 +525,12 @@ test "paging shows each unfinished machine once, whoever else comes or goes" (
 
     // Others join, finish, go silent and take each other's ports, on both sides of the cursor.
     turn += 1
-    for Change { id, left, pause_in_minutes } in changes {
+    for at, change in changes {
+      Change { id, left, pause_in_minutes } = change
+      sequence = turn * changes.size + at
       server.now += 1m * pause_in_minutes
       name = "m{((id + turn) % 60).zero_pad(2)}".pad_end(80, '+')
-      _ = server.ask(localhost, "announce v {name} r {8000 + id % 7} {turn} {left}")
+      _ = server.ask(localhost, "announce v {name} r {8000 + id % 7} {sequence} {left}")
     }
   }
 

@@ -134,7 +134,8 @@ spec fn confirms(announcement: Announcement, each: Machine) -> Bool {
 
 pub spec fn is_stale(announcement: Announcement, machines: [Machine]) -> Bool {
   any each in machines {
-    each.latest.name == announcement.name
+    (each.latest.name == announcement.name
+        or (each.latest.endpoint == announcement.endpoint and not each.is_replaced))
       and each.latest.sequence >= announcement.sequence
       and not confirms(announcement, each)
   }

@@ -124,11 +124,13 @@ fn Swarm.record(edit self, announcement: Announcement, now: MonotonicTime) {
   claim rules.useful_count(@machines, announcement, now)
     == rules.useful_count(old @machines, announcement, now)
 
-  known = @machines.find_where(machine => machine.latest.name == announcement.name)
-  if known is some(at) and @machines[at].has_overtaken(announcement) {
-    fail Refusal.stale(@machines[at].latest.sequence)
+  // This comes before making room, which could forget the machine that's ahead.
+  ahead = @machines.filter(machine => machine.has_overtaken(announcement))
+  if ahead.map(machine => machine.latest.sequence).max() is some(sequence) {
+    fail Refusal.stale(sequence)
   }
 
+  known = @machines.find_where(machine => machine.latest.name == announcement.name)
   if known is none { @make_room(now) }
 
   // Only one program can listen at an endpoint, so any machine that was there before has gone.

@@ -171,7 +171,7 @@ test "a machine is active until exactly the timeout" {
 test "a machine that finishes under a new name isn't offered to finished ones under the old" {
   var swarm = Swarm(90s, max_machines: 100)
   _ = swarm.names_for(machine(0))
-  _ = swarm.names_for(Announcement { ..machine(0, left: 0), name: "renamed" })
+  _ = swarm.names_for(Announcement { ..machine(0, left: 0, sequence: 2), name: "renamed" })
   expect swarm.names_for(machine(1, left: 0)) == []
   expect swarm.names_for(machine(2)) == ["renamed", "m1"]
 }
@@ -216,16 +216,27 @@ fn Swarm.outside_view(self) -> (Progress, List<List<Partner>>) {
   (@progress(start, max_idle), lists)
 }
 
+// Whether all that the swarm has under this announcement's name, or at its endpoint, is older.
+fn Swarm.is_behind(self, announcement: Announcement) -> Bool {
+  @machines.all(each => {
+    is_there = each.latest.endpoint == announcement.endpoint and not each.is_replaced
+    is_related = is_there or each.latest.name == announcement.name
+    not is_related or each.latest.sequence < announcement.sequence
+  })
+}
+
 test "repeating any earlier announcement changes nobody's partners, nor the progress" (
   reports: List<Report>,
 ) {
   var swarm = Swarm(90s, max_machines: 100)
-  var sent = List<Report>()
+  var sent = List<Report>(), refused = List<Report>()
   for report in reports {
-    _ = swarm.names_for(report.announcement()) catch :stale(_) {}
+    _ = swarm.names_for(report.announcement()) catch :stale(_) { refused.push(report) }
     sent.push_unique(report)
     view = swarm.outside_view()
     for earlier in sent {
+      // One that was refused for another name's sake is news once that name has moved away.
+      if refused.has(earlier) and swarm.is_behind(earlier.announcement()) { continue }
       _ = swarm.names_for(earlier.announcement()) catch :stale(_) {}
       expect swarm.outside_view() == view
     }
