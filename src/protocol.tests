@@ -91,6 +91,21 @@ fn Server.ask_at(edit self, elapsed: Duration, request: Str) -> Text {
   @ask(localhost, request)
 }
 
+test "an announcement with a word missing is refused, and changes nothing" {
+  var server = Server { tracker: Tracker(10, stuck_after: 4), tokens: Tokens(start) }
+  for request in [
+    "announce y web-1  7001 1 500 3",
+    "announce y web-1 r 7001 1  3",
+    "machines y  all",
+    "announce y web-1 \t7001 1 500 3",
+  ] {
+    expect server.ask_at(60s, request) == "error bad_request\n"
+  }
+
+  expect server.ask_at(60s, "machines y all") == "machines y all end\n"
+  expect server.ask_at(60s, "announce y web-1 r 7001 1 500 3 \r\n") == "peers y 1 10\n"
+}
+
 test "machines are listed in order of their names' bytes, for anyone who asks" {
   var server = Server()
   for i, name in ["~", "a10", "a9", "a", "B", "a!", "!"] {
