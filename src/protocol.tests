@@ -106,6 +106,55 @@ test "an announcement with a word missing is refused, and changes nothing" {
   expect server.ask_at(60s, "announce y web-1 r 7001 1 500 3 \r\n") == "peers y 1 10\n"
 }
 
+table Blank       | text: Str {
+  space           | " "
+  tab             | "\t"
+  line_feed       | "\n"
+  carriage_return | "\r"
+  form_feed       | "\u{c}"
+}
+
+fn spacing(blanks: [Blank]) -> Text { blanks.map(blank => blank.text).join("") }
+
+// Every word after the first is a valid number and a valid name, so it could pass for its neighbor.
+const commands: List<Text> = [
+  "announce 1 2 3 4 5 6",
+  "announce 1 2 3 4 5 6 7",
+  "progress 1",
+  "releases 0",
+  "machines 1 all",
+  "machines 1 all 0",
+  "racks 1",
+  "racks 1 0",
+]
+
+test "a command is only carried out if there's just one white-space character between its words" (
+  margins: (List<Blank>, List<Blank>),
+  separator: Blank,
+  second: Blank,
+  extra: List<Blank>,
+) {
+  command = commands[each(0..commands.size)]
+  words = command.split(' ').list()
+  (before, after) = (spacing(margins.0), spacing(margins.1))
+  var server = Server(), plain = Server()
+  for gap in 1..words.size {
+    head = before + words[..gap].join(" ") + separator.text
+
+    // Either the gap is too wide, or the word after it is empty.
+    for rest in [words[gap..], words[gap + 1..]] {
+      if rest.is_empty() { continue }
+      request = head + spacing(extra) + second.text + rest.join(" ") + after
+      expect server.ask(localhost, request) == "error bad_request\n"
+    }
+  }
+
+  expect server.ask(localhost, "releases") == "releases end\n"
+  reply = server.ask(localhost, before + words.join(separator.text) + after)
+  expect reply == plain.ask(localhost, command) and reply != "error bad_request\n"
+  expect server.ask(localhost, "machines 1 all") == plain.ask(localhost, "machines 1 all")
+}
+
 test "machines are listed in order of their names' bytes, for anyone who asks" {
   var server = Server()
   for i, name in ["~", "a10", "a9", "a", "B", "a!", "!"] {
