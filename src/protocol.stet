@@ -53,6 +53,17 @@ fn which_word(which: Which) -> Str {
   }
 }
 
+// Two white-space characters in a row may stand either side of an empty word. If they were taken as
+// one, each later word would be read as the one before it.
+fn has_wide_gap(command: Str) -> Bool {
+  bytes = command.trim().bytes
+  for at in 1..bytes.size {
+    if bytes[at - 1].is_space() and bytes[at].is_space() { return true }
+  }
+
+  false
+}
+
 fn parse_request(sender: Addr, bytes: [u8]) -> Request? {
   // An announcement asks for the number in its eighth and last word, or for 8 if it has only seven.
   claim if result is some(:announce(_, _, want)) {
@@ -63,7 +74,9 @@ fn parse_request(sender: Addr, bytes: [u8]) -> Request? {
     }
   }
 
-  words = (try bytes.utf8()).words().list()
+  command = try bytes.utf8()
+  if has_wide_gap(command) { return none }
+  words = command.words().list()
   match words {
     ["announce", release, name, rack, port, sequence, left, ..] => {
       announcement = Announcement {
