@@ -230,6 +230,15 @@ pub fn Swarm.announce(
 
   claim rules.has_kept_endpoints(old @machines, @machines)
 
+  // The list is the one that was chosen, so `partners.can_be_drawn` holds for it too.
+  claim if succeeds {
+    last partners.choose(_, announcement, now, luck, want) returned chosen
+      and chosen.size == result.size
+      and every place, at in chosen {
+        at < @machines.size and result[place].name == @machines[at].latest.name
+      }
+  }
+
   // A repeat counts for nothing.
   claim if (old @machines).any(each => each.latest == announcement) { @counted == old @counted }
 
@@ -244,6 +253,18 @@ pub fn Swarm.announce(
   prove every place, at in chosen {
     every each in old @machines {
       if each.latest.name == list[place].name { each == @machines[at] }
+    }
+  }
+
+  prove every place in 0..chosen.size - 1 {
+    every at, peer in @machines {
+      if may_meet(announcement, peer, now)
+          and rules.has_priority(announcement, peer, @machines[chosen[place]]) {
+        any other in 0..chosen.size {
+          chosen[other] == at
+            and (other < place or (other == chosen.size - 1 and not list[other].is_near))
+        }
+      }
     }
   }
 
