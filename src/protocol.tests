@@ -1,16 +1,7 @@
 // These tests only look at datagrams, so they cover everything between a request and its reply.
+import ./harness { Server, quick_server }
 import ./samples { start }
 import ./tracker { Intervals, Limits, Seconds }
-
-type Server { tracker: Tracker = Tracker(30, 10), tokens: Tokens, now: MonotonicTime = start }
-
-fn Server.new() -> Server { Server { tokens: Tokens(start) } }
-
-fn Server.ask(edit self, sender: Addr, request: [u8]) -> Text {
-  token = codec.hex(@tokens.issue(sender, @now).be_bytes())
-  answer(edit @tracker, @tokens, sender, concat(["{token} ", request]), @now)
-    else panic("a request with a token gets a reply")
-}
 
 test "any bytes at all get a reply only if it's no larger" (bytes: List<u8>, has_token: Bool) {
   var server = Server()
@@ -30,24 +21,23 @@ test "any words after a command get a reply" (words: List<Text>) {
     "machines v1 all",
     "racks",
   )
-  expect server.ask(:v4(1), "{command} {words.join(" ")}").ends_with("\n")
+  expect server.ask_from(:v4(1), "{command} {words.join(" ")}").ends_with("\n")
 }
 
 test "a partner is given just as it announced itself" (address: Addr, port: u16, name: Name) {
   if port == 0 or name == "asker" or (address == :v4(0x7f00_0001) and port == 1) { return }
   var server = Server()
-  _ = server.ask(address, "announce v1 {name} {name} {port} 1 500")
+  _ = server.ask_from(address, "announce v1 {name} {name} {port} 1 500")
   place = if address is :v6(_, _) { "[{address}]:{port}" } else { "{address}:{port}" }
-  expect server.ask(:v4(0x7f00_0001), "announce v1 asker asker 1 1 500")
-    == "peers v1 1 30\n{name} {place} far\n"
+  expect server.ask("announce v1 asker asker 1 1 500") == "peers v1 1 30\n{name} {place} far\n"
 }
 
 test "a late copy of an announcement doesn't send a machine back to its old address" {
   var server = Server()
   (old_address, new_address) = (Addr.v4(0x0a00_0001), Addr.v4(0x0a00_0002))
-  _ = server.ask(new_address, "announce v1 a r1 7000 1 500")
-  _ = server.ask(old_address, "announce v1 a r1 7000 1 500")
-  expect server.ask(:v4(0x0a00_0003), "announce v1 b r1 7000 1 500")
+  _ = server.ask_from(new_address, "announce v1 a r1 7000 1 500")
+  _ = server.ask_from(old_address, "announce v1 a r1 7000 1 500")
+  expect server.ask_from(:v4(0x0a00_0003), "announce v1 b r1 7000 1 500")
     == "peers v1 1 30\na 10.0.0.2:7000 near\n"
 }
 
@@ -58,13 +48,13 @@ test "the longest replies fit in the smallest IPv6 packet" {
     for i in 0..10 {
       (long_release, name) = ("{release}".repeat(80), "{i}".repeat(80))
       sender = Addr.v6(u64.max_value(), u64.max_value() - u64(i))
-      reply = server.ask(sender, "announce {long_release} {name} r 65535 {most} {most}")
+      reply = server.ask_from(sender, "announce {long_release} {name} r 65535 {most} {most}")
       expect reply.lines().size == 1 + min(i, 8) and reply.size <= 1232
     }
   }
 
-  expect server.ask(:v4(1), "releases").size <= 1232
-  page = server.ask(:v4(1), "machines {"0".repeat(80)} unfinished")
+  expect server.ask_from(:v4(1), "releases").size <= 1232
+  page = server.ask_from(:v4(1), "machines {"0".repeat(80)} unfinished")
   expect page.lines().size == 1 + 6 and page.size <= 1232
 }
 
@@ -83,27 +73,19 @@ test "a page of releases fits when every number is at its largest" {
   expect "releases more {"u".repeat(80)}\n".size + releases_per_page * line.size <= 1232
 }
 
-const localhost = Addr.v4(0x7f00_0001)
-
-// Sends a request from 127.0.0.1, when the tracker has been running for `elapsed`.
-fn Server.ask_at(edit self, elapsed: Duration, request: Str) -> Text {
-  @now = start + elapsed
-  @ask(localhost, request)
-}
-
 test "an announcement with a word missing is refused, and changes nothing" {
-  var server = Server { tracker: Tracker(10, stuck_after: 4), tokens: Tokens(start) }
+  var server = quick_server()
   for request in [
     "announce y web-1  7001 1 500 3",
     "announce y web-1 r 7001 1  3",
     "machines y  all",
     "announce y web-1 \t7001 1 500 3",
   ] {
-    expect server.ask_at(60s, request) == "error bad_request\n"
+    expect server.ask(request) == "error bad_request\n"
   }
 
-  expect server.ask_at(60s, "machines y all") == "machines y all end\n"
-  expect server.ask_at(60s, "announce y web-1 r 7001 1 500 3 \r\n") == "peers y 1 10\n"
+  expect server.ask("machines y all") == "machines y all end\n"
+  expect server.ask("announce y web-1 r 7001 1 500 3 \r\n") == "peers y 1 10\n"
 }
 
 table Blank       | text: Str {
@@ -145,61 +127,56 @@ test "a command is only carried out if there's just one white-space character be
     for rest in [words[gap..], words[gap + 1..]] {
       if rest.is_empty() { continue }
       request = head + spacing(extra) + second.text + rest.join(" ") + after
-      expect server.ask(localhost, request) == "error bad_request\n"
+      expect server.ask(request) == "error bad_request\n"
     }
   }
 
-  expect server.ask(localhost, "releases") == "releases end\n"
-  reply = server.ask(localhost, before + words.join(separator.text) + after)
-  expect reply == plain.ask(localhost, command) and reply != "error bad_request\n"
-  expect server.ask(localhost, "machines 1 all") == plain.ask(localhost, "machines 1 all")
+  expect server.ask("releases") == "releases end\n"
+  reply = server.ask(before + words.join(separator.text) + after)
+  expect reply == plain.ask(command) and reply != "error bad_request\n"
+  expect server.ask("machines 1 all") == plain.ask("machines 1 all")
 }
 
 test "machines are listed in order of their names' bytes, for anyone who asks" {
   var server = Server()
   for i, name in ["~", "a10", "a9", "a", "B", "a!", "!"] {
-    _ = server.ask(localhost, "announce v {name} r 700{i} 1 5")
+    _ = server.ask("announce v {name} r 700{i} 1 5")
   }
 
-  lines = server.ask(:v4(0x0a00_0001), "machines v all")
+  lines = server.ask_from(:v4(0x0a00_0001), "machines v all")
   expect lines.lines()[1..].map(line => line.cut(' ').0) == ["!", "B", "a", "a!", "a10", "a9", "~"]
 }
 
 test "a page has as many machines as fit, and the next begins after any name" {
   var server = Server()
-  for i in 0..100 {
-    _ = server.ask(localhost, "announce p m{i.zero_pad(3)} r {7000 + i} 1 5")
-  }
+  server.join_hundred_machines()
 
   lines = List.filled_by(100, i => "m{i.zero_pad(3)} r 127.0.0.1:{7000 + i} moving left=5 idle=0\n")
-  first = server.ask(localhost, "machines p all")
+  first = server.ask("machines p all")
   expect first == "machines p all more\n{lines[..28].join("")}" and first.size == 1224
-  expect server.ask(localhost, "machines p all m027x")
-    == "machines p all more m027x\n{lines[28..56].join("")}"
-  expect server.ask(localhost, "machines p all m071")
-    == "machines p all end m071\n{lines[72..].join("")}"
-  expect server.ask(localhost, "machines p all m099") == "machines p all end m099\n"
-  expect server.ask(localhost, "machines nope lost") == "machines nope lost end\n"
+  expect server.ask("machines p all m027x") == "machines p all more m027x\n{lines[28..56].join("")}"
+  expect server.ask("machines p all m071") == "machines p all end m071\n{lines[72..].join("")}"
+  expect server.ask("machines p all m099") == "machines p all end m099\n"
+  expect server.ask("machines nope lost") == "machines nope lost end\n"
 }
 
 test "a page's first line ends with the LAST that it answers, which counts toward its size" {
   var server = Server()
-  for i in 0..100 {
-    _ = server.ask_at(50s, "announce p m{i.zero_pad(3)} r {7000 + i} 1 5")
-  }
+  server.join_hundred_machines()
+  server.now += 10s  // With two digits of idle time, the page below can be exactly full.
 
-  expect server.ask_at(60s, "machines p all m099") == "machines p all end m099\n"
-  expect server.ask_at(60s, "racks p r") == "racks p end r\n"
-  expect server.ask_at(60s, "racks nope end") == "racks nope end end\n"
-  expect server.ask_at(60s, "releases zz") == "releases end zz\n"
+  expect server.ask("machines p all m099") == "machines p all end m099\n"
+  expect server.ask("racks p r") == "racks p end r\n"
+  expect server.ask("racks nope end") == "racks nope end end\n"
+  expect server.ask("releases zz") == "releases end zz\n"
 
   lines =
     List.filled_by(100, i => "m{i.zero_pad(3)} r 127.0.0.1:{7000 + i} moving left=5 idle=10\n")
-  expect server.ask_at(60s, "machines p all") == "machines p all more\n{lines[..27].join("")}"
+  expect server.ask("machines p all") == "machines p all more\n{lines[..27].join("")}"
   last = "m027" + "x".repeat(19)
-  full = server.ask_at(60s, "machines p all {last}")
+  full = server.ask("machines p all {last}")
   expect full == "machines p all more {last}\n{lines[28..55].join("")}" and full.size == 1232
-  expect server.ask_at(60s, "machines p all {last}x")
+  expect server.ask("machines p all {last}x")
     == "machines p all more {last}x\n{lines[28..54].join("")}"
 }
 
@@ -207,14 +184,14 @@ test "racks come a page at a time, and what they lack adds up exactly" {
   var server = Server()
   for i in 0..60 {
     rack = "r{(i % 20).zero_pad(2)}"
-    _ = server.ask(localhost, "announce v m{i} {rack} {7000 + i} 1 {Int.max_value()}")
+    _ = server.ask("announce v m{i} {rack} {7000 + i} 1 {Int.max_value()}")
   }
 
   counts = "moving=3 stuck=0 lost=0 finished=0 retired=0 left=27670116110564327421"
   lines = List.filled_by(20, i => "r{i.zero_pad(2)} {counts}\n")
-  expect server.ask(localhost, "racks v") == "racks v more\n{lines[..16].join("")}"
-  expect server.ask(localhost, "racks v r15") == "racks v end r15\n{lines[16..].join("")}"
-  expect server.ask(localhost, "racks nope") == "racks nope end\n"
+  expect server.ask("racks v") == "racks v more\n{lines[..16].join("")}"
+  expect server.ask("racks v r15") == "racks v end r15\n{lines[16..].join("")}"
+  expect server.ask("racks nope") == "racks nope end\n"
 }
 
 test "a replaced machine is in no report until it announces again, and keeps its idle time" {
@@ -233,56 +210,55 @@ test "a replaced machine is in no report until it announces again, and keeps its
 
 // test/run.stet does the same with 5,000 machines.
 test "in a full swarm, a repeat under a forgotten name doesn't undo a renamed machine's finish" {
-  tracker = Tracker(10, stuck_after: 4, limits: Limits { max_machines_per_release: 5 })
-  var server = Server { tracker, tokens: Tokens(start) }
-  for i in 0..3 { _ = server.ask_at(60s, "announce f m{i} r {10_000 + i} 1 0") }
+  var server = quick_server(Limits { max_machines_per_release: 5 })
+  for i in 0..3 { _ = server.ask("announce f m{i} r {10_000 + i} 1 0") }
   for words in ["old r 7000 1 500", "new r 7000 2 0", "extra r 7001 1 0", "m0 r 10001 2 0"] {
-    expect server.ask_at(60s, "announce f {words}").starts_with("peers f ")
+    expect server.ask("announce f {words}").starts_with("peers f ")
   }
 
-  expect server.ask_at(60s, "announce f old r 7000 1 500") == "stale f 1 2\n"
-  expect server.ask_at(60s, "announce f m2 r 10002 2 0") == "peers f 2 10\n"
-  expect server.ask_at(60s, "machines f all m999")
+  expect server.ask("announce f old r 7000 1 500") == "stale f 1 2\n"
+  expect server.ask("announce f m2 r 10002 2 0") == "peers f 2 10\n"
+  expect server.ask("machines f all m999")
     == "machines f all end m999\nnew r 127.0.0.1:7000 finished left=0 idle=0\n"
 }
 
 test "a name needs a higher sequence to take an address and port, even from a silent machine" {
-  var server = Server { tracker: Tracker(10, stuck_after: 4), tokens: Tokens(start) }
-  expect server.ask_at(60s, "announce h new r 7000 2 0") == "peers h 2 10\n"
-  expect server.ask_at(60s, "announce h old r 7000 1 5") == "stale h 1 2\n"
-  expect server.ask_at(60s, "announce h old r 7000 2 5") == "stale h 2 2\n"
-  expect server.ask_at(60s, "announce h old r 7000 3 5") == "peers h 3 10\n"
-  expect server.ask_at(60s, "announce h new r 7000 2 0") == "stale h 2 3\n"
-  expect server.ask_at(60s, "announce h new r 7000 4 0") == "peers h 4 10\n"
+  var server = quick_server()
+  expect server.ask("announce h new r 7000 2 0") == "peers h 2 10\n"
+  expect server.ask("announce h old r 7000 1 5") == "stale h 1 2\n"
+  expect server.ask("announce h old r 7000 2 5") == "stale h 2 2\n"
+  expect server.ask("announce h old r 7000 3 5") == "peers h 3 10\n"
+  expect server.ask("announce h new r 7000 2 0") == "stale h 2 3\n"
+  expect server.ask("announce h new r 7000 4 0") == "peers h 4 10\n"
 
-  expect server.ask_at(130s, "machines h all")
+  server.now += 70s  // The machine at that port goes silent.
+  expect server.ask("machines h all")
     == "machines h all end\nnew r 127.0.0.1:7000 retired left=0 idle=70\n"
-  expect server.ask_at(130s, "announce h third r 7000 1 5") == "stale h 1 4\n"
-  expect server.ask_at(130s, "announce h third r 7000 5 5") == "peers h 5 10\n"
+  expect server.ask("announce h third r 7000 1 5") == "stale h 1 4\n"
+  expect server.ask("announce h third r 7000 5 5") == "peers h 5 10\n"
 }
 
 test "a refused name may have an address and port once the machine that was there has moved" {
   var server = Server()
-  _ = server.ask(localhost, "announce v a r 7000 5 0")
-  _ = server.ask(localhost, "announce v b r 7000 6 0")
-  expect server.ask(localhost, "announce v c r 7000 1 0") == "stale v 1 6\n"
-  _ = server.ask(localhost, "announce v b r 7001 7 0")
-  expect server.ask(localhost, "announce v c r 7000 1 0") == "peers v 1 30\n"
+  _ = server.ask("announce v a r 7000 5 0")
+  _ = server.ask("announce v b r 7000 6 0")
+  expect server.ask("announce v c r 7000 1 0") == "stale v 1 6\n"
+  _ = server.ask("announce v b r 7001 7 0")
+  expect server.ask("announce v c r 7000 1 0") == "peers v 1 30\n"
 }
 
 test "LATEST is the higher of a name's own sequence and that of the machine at its port" {
   (own, other) = each((5, 9), (9, 5))
   var server = Server()
-  _ = server.ask(localhost, "announce v a r 7000 {own} 0")
-  _ = server.ask(localhost, "announce v b r 7001 {other} 0")
+  _ = server.ask("announce v a r 7000 {own} 0")
+  _ = server.ask("announce v b r 7001 {other} 0")
   sequence = each(1, 5, 7, 9)
-  expect server.ask(localhost, "announce v a r 7001 {sequence} 0") == "stale v {sequence} 9\n"
-  expect server.ask(localhost, "announce v a r 7001 10 0") == "peers v 10 30\n"
+  expect server.ask("announce v a r 7001 {sequence} 0") == "stale v {sequence} 9\n"
+  expect server.ask("announce v a r 7001 10 0") == "peers v 10 30\n"
 }
 
 test "a stale announcement is told so even if there's no room, and takes no silent one's place" {
-  tracker = Tracker(10, stuck_after: 4, limits: Limits { max_machines_per_release: 1 })
-  var server = Server { tracker, tokens: Tokens(start) }
+  var server = quick_server(Limits { max_machines_per_release: 1 })
   _ = server.ask_at(0s, "announce f new r 7000 2 0")
   time = each(0s, 30s)
   expect server.ask_at(time, "announce f old r 7000 1 5") == "stale f 1 2\n"
@@ -296,27 +272,27 @@ test "while a machine is remembered, no older announcement under any name takes 
   arrivals: List<Arrival>,
 ) {
   limits = Limits { max_machines_per_release: each(2, 3, 100) }
-  var server = Server { tracker: Tracker(30, 10, limits), tokens: Tokens(start) }
+  var server = Server(30, 10, limits)
   var newest: (Int, Int)? = none  // the name and sequence that should stand at port 7000
   for arrival in arrivals + arrivals {
     match arrival {
       :renamed(name, sequence) => {
-        reply = server.ask(localhost, "announce v m{name} r 7000 {sequence} {100 - sequence}")
+        reply = server.ask("announce v m{name} r 7000 {sequence} {100 - sequence}")
         is_newer = sequence > (newest?.1 else -1)
         if is_newer and reply.starts_with("peers ") { newest = (name, sequence) }
         expect reply.starts_with("stale ") or is_newer or newest == (name, sequence)
       }
       :neighbor(id) => {
-        _ = server.ask(localhost, "announce v n{id} r 800{id} 1 0")
+        _ = server.ask("announce v n{id} r 800{id} 1 0")
 
         // It may need a silent machine's place.
-        if not server.ask(localhost, "machines v all").contains(":7000 ") { newest = none }
+        if not server.ask("machines v all").contains(":7000 ") { newest = none }
       }
       :silence => server.now += 90s
     }
 
     if newest is some((name, sequence)) {
-      report = server.ask(localhost, "machines v unfinished")
+      report = server.ask("machines v unfinished")
       expect report.lines().size == 2 and report.lines()[1].starts_with("m{name} ")
       expect report.contains(" left={100 - sequence} ")
     }
@@ -324,7 +300,7 @@ test "while a machine is remembered, no older announcement under any name takes 
 }
 
 test "a rollout is followed through every state" {
-  var server = Server { tracker: Tracker(10, stuck_after: 4), tokens: Tokens(start) }
+  var server = quick_server()
   for joiner in ["builder r1 7001 1 0", "a r1 7002 1 500", "b r2 7003 1 500", "c r2 7004 1 500"] {
     _ = server.ask_at(0s, "announce v {joiner}")
   }
@@ -383,17 +359,17 @@ test "a rollout is followed through every state" {
 }
 
 test "a download that keeps starting over is stuck until it passes its best" {
-  var server = Server { tracker: Tracker(10, stuck_after: 4), tokens: Tokens(start) }
+  var server = quick_server()
   for i, left in [1000, 900, 1000, 900, 1000] {
-    _ = server.ask_at(60s + 10s * i, "announce e a r 7001 {i + 1} {left}")
+    _ = server.ask_at(10s * i, "announce e a r 7001 {i + 1} {left}")
   }
 
   for (time, numbers, status) in [
-    (110s, "6 900", "stuck left=900 idle=40"),
-    (115s, "7 899", "moving left=899 idle=0"),
-    (120s, "8 0", "finished left=0 idle=0"),
-    (125s, "9 1000", "moving left=1000 idle=0"),
-    (130s, "10 950", "moving left=950 idle=0"),
+    (50s, "6 900", "stuck left=900 idle=40"),
+    (55s, "7 899", "moving left=899 idle=0"),
+    (60s, "8 0", "finished left=0 idle=0"),
+    (65s, "9 1000", "moving left=1000 idle=0"),
+    (70s, "10 950", "moving left=950 idle=0"),
   ] {
     _ = server.ask_at(time, "announce e a r 7001 {numbers}")
     expect server.ask_at(time, "machines e all")
@@ -410,11 +386,9 @@ test "a machine that gets no closer to finishing becomes stuck, whatever else it
   attempts: List<Attempt>,
 ) {
   // Whatever it did before, it finishes, and then begins the download that gets nowhere.
-  var server = Server { tracker: Tracker(30, stuck_after: 4), tokens: Tokens(start) }
+  var server = Server(30, stuck_after: 4)
   lefts = earlier_lefts.map(left => Int(left)) + [0, best]
-  for sequence, left in lefts {
-    _ = server.ask(localhost, "announce v a r 7000 {sequence} {left}")
-  }
+  for sequence, left in lefts { _ = server.ask("announce v a r 7000 {sequence} {left}") }
 
   var elapsed = 0s
   for at, attempt in attempts {
@@ -435,43 +409,42 @@ fn near_list(sequence: Int, names: Str) -> Text {
 }
 
 test "machines ask for shorter lists, and the peers that are left off keep their places" {
-  var server = Server { tracker: Tracker(10, stuck_after: 4), tokens: Tokens(start) }
+  var server = quick_server()
 
   // Each draw falls on the peer that's next in line, so that the lists show the whole queue.
   for _ in 0..11 { Random.below.answer_next(0) }
-  expect server.ask_at(60s, "announce w a r1 7101 1 500 3") == "peers w 1 10\n"
-  expect server.ask_at(60s, "announce w b r1 7102 1 500 3") == near_list(1, "a")
-  expect server.ask_at(60s, "announce w c r1 7103 1 500 1") == near_list(1, "b")
-  expect server.ask_at(60s, "announce w d r1 7104 1 500 1") == near_list(1, "c")
-  expect server.ask_at(60s, "announce w e r1 7105 1 500 2") == near_list(1, "d a")
-  expect server.ask_at(60s, "announce w a r1 7101 2 400 3") == near_list(2, "e b c")
+  expect server.ask("announce w a r1 7101 1 500 3") == "peers w 1 10\n"
+  expect server.ask("announce w b r1 7102 1 500 3") == near_list(1, "a")
+  expect server.ask("announce w c r1 7103 1 500 1") == near_list(1, "b")
+  expect server.ask("announce w d r1 7104 1 500 1") == near_list(1, "c")
+  expect server.ask("announce w e r1 7105 1 500 2") == near_list(1, "d a")
+  expect server.ask("announce w a r1 7101 2 400 3") == near_list(2, "e b c")
 
-  expect server.ask_at(60s, "announce w a r1 7101 2 400 1") == near_list(2, "d")
-  expect server.ask_at(60s, "announce w a r1 7101 2 400") == near_list(2, "e b c d")
-  expect server.ask_at(60s, "announce w a r1 7101 1 500 2") == "stale w 1 2\n"
+  expect server.ask("announce w a r1 7101 2 400 1") == near_list(2, "d")
+  expect server.ask("announce w a r1 7101 2 400") == near_list(2, "e b c d")
+  expect server.ask("announce w a r1 7101 1 500 2") == "stale w 1 2\n"
 
   for want in ["0", "9", "-1", "two", "2 2"] {
-    expect server.ask_at(60s, "announce w f r1 7106 1 500 {want}") == "error bad_request\n"
+    expect server.ask("announce w f r1 7106 1 500 {want}") == "error bad_request\n"
   }
 
-  expect server.ask_at(60s, "progress w")
+  expect server.ask("progress w")
     == "progress w downloading=5 finished=0 completed=0 left=2400 stuck=0 lost=0\n"
 
-  expect server.ask_at(60s, "announce w b r1 7102 2 0 1") == near_list(2, "a")
-  expect server.ask_at(60s, "announce w b r1 7102 2 0 8") == near_list(2, "e c d a")
-  expect server.ask_at(60s, "progress w")
+  expect server.ask("announce w b r1 7102 2 0 1") == near_list(2, "a")
+  expect server.ask("announce w b r1 7102 2 0 8") == near_list(2, "e c d a")
+  expect server.ask("progress w")
     == "progress w downloading=4 finished=1 completed=1 left=1900 stuck=0 lost=0\n"
 }
 
 test "in a large rack, lists of 7, 08 and the usual size only repeat a machine by a draw" {
-  var server = Server { tracker: Tracker(10, stuck_after: 4), tokens: Tokens(start) }
-  for i in 0..100 {
-    _ = server.ask_at(50s, "announce p m{i.zero_pad(3)} r {7000 + i} 1 5")
-  }
+  var server = quick_server()
+  server.join_hundred_machines()
+  server.now += 10s  // One interval later, m000 announces again.
 
   var listed = Set<Text>()
   for (want, size) in [(" 7", 7), (" 08", 8), ("", 8)] {
-    reply = server.ask_at(60s, "announce p m000 r 7000 2 5{want}")
+    reply = server.ask("announce p m000 r 7000 2 5{want}")
     expect reply.starts_with("peers p 2 10\n") and reply.lines().size == 1 + size
     names = reply.lines()[1..].map(line => copy line.cut(' ').0)
     expect Set.of(names).size == size
@@ -480,17 +453,17 @@ test "in a large rack, lists of 7, 08 and the usual size only repeat a machine b
 }
 
 test "a drawn place uses up a turn, so the peer that was left off comes first next time" {
-  var server = Server { tracker: Tracker(10, stuck_after: 4), tokens: Tokens(start) }
+  var server = quick_server()
   for joiner in ["a r 7101", "b r 7102", "c r 7103"] {
-    expect server.ask_at(60s, "announce w {joiner} 1 0") == "peers w 1 10\n"
+    expect server.ask("announce w {joiner} 1 0") == "peers w 1 10\n"
   }
 
   (first_draw, second_draw, first, second) =
     each((0, 0, "a b", "c a"), (0, 1, "a b", "c b"), (1, 0, "a c", "b a"), (1, 1, "a c", "b c"))
   Random.below.answer_next(first_draw)
-  expect server.ask_at(60s, "announce w x r 7104 1 5 2") == near_list(1, first)
+  expect server.ask("announce w x r 7104 1 5 2") == near_list(1, first)
   Random.below.answer_next(second_draw)
-  expect server.ask_at(60s, "announce w x r 7104 1 5 2") == near_list(1, second)
+  expect server.ask("announce w x r 7104 1 5 2") == near_list(1, second)
 }
 
 // Machines m0, m1 and so on join one rack, with only m0 finished, and then keep to one order.
@@ -499,9 +472,9 @@ fn meetings(order: [Int], want: Int, round_count: Int) -> Set<(Int, Text)> {
   var server = Server(), met = Set<(Int, Text)>()
   requests =
     List.filled_by(order.size, i => "announce s m{i} r {7000 + i} 1 {min(i, 1) * 5} {want}")
-  for request in requests { _ = server.ask(localhost, request) }
+  for request in requests { _ = server.ask(request) }
   for asker in order.repeat(round_count) {
-    reply = server.ask(localhost, requests[asker])
+    reply = server.ask(requests[asker])
     expect reply.lines().size == 1 + want and reply.count(" near\n") == want
     for line in reply.lines()[1..] { met.add((asker, line.cut(' ').0)) }
   }
@@ -554,14 +527,14 @@ test "every report names its whole request, so it can't pass for the reply to an
   // Reports are empty, fit on one page or need several.
   var server = Server()
   for i in 0..each(0, 2, 40) {
-    _ = server.ask(localhost, "announce {release} m{i} r{i} {7000 + i} 1 5")
-    _ = server.ask(localhost, "announce v{i} m r 8000 1 5")
+    _ = server.ask("announce {release} m{i} r{i} {7000 + i} 1 5")
+    _ = server.ask("announce v{i} m r 8000 1 5")
   }
 
-  expect request_behind(server.ask(localhost, "progress {release}")) == "progress {release}"
+  expect request_behind(server.ask("progress {release}")) == "progress {release}"
   for report in ["releases", "racks {release}", "machines {release} {which_word(which)}"] {
     for ending in ["", " {last}", " end", " more", " {"m".pad_end(80, '0')}"] {
-      reply = server.ask(localhost, report + ending)
+      reply = server.ask(report + ending)
       expect request_behind(reply) == report + ending and reply.size <= 1232
     }
   }
@@ -578,12 +551,10 @@ test "paging shows each unfinished machine once, whoever else comes or goes" (
   var seen = List<Text>(), turn = 0
   loop {
     // These are never forgotten. They're lost for every other page, and otherwise moving or stuck.
-    for i, name in steady {
-      _ = server.ask(localhost, "announce v {name} r {7000 + i} 1 5")
-    }
+    for i, name in steady { _ = server.ask("announce v {name} r {7000 + i} 1 5") }
 
     server.now += 90s * (turn % 2)
-    reply = server.ask(localhost, "machines v unfinished {seen.last() else ""}")
+    reply = server.ask("machines v unfinished {seen.last() else ""}")
     for line in reply.lines()[1..] { seen.push(line.cut(' ').0) }
     if reply.starts_with("machines v unfinished end") { break }
 
@@ -594,7 +565,7 @@ test "paging shows each unfinished machine once, whoever else comes or goes" (
       sequence = turn * changes.size + at
       server.now += 1m * pause_in_minutes
       name = "m{((id + turn) % 60).zero_pad(2)}".pad_end(80, '+')
-      _ = server.ask(localhost, "announce v {name} r {8000 + id % 7} {sequence} {left}")
+      _ = server.ask("announce v {name} r {8000 + id % 7} {sequence} {left}")
     }
   }
 
@@ -763,7 +734,7 @@ fn Model.ask(edit self, edit server: Server, host: Int, request: Str) -> Text {
   @now += @room.request_time
   @forget_old()
   server.now = start + @now
-  server.ask(:v4(0x0a00_0000 + u32(host)), request)
+  server.ask_from(:v4(0x0a00_0000 + u32(host)), request)
 }
 
 fn Model.check_report(edit self, edit server: Server, release: Int, report: Report) {
@@ -894,7 +865,7 @@ test "every reply agrees with the model" (
 ) {
   for room in Room.all {
     limits = Limits { max_releases: room.releases, max_machines_per_release: room.machines }
-    var server = Server { tracker: Tracker(interval, stuck_after, limits), tokens: Tokens(start) }
+    var server = Server(interval, stuck_after, limits)
     var model = Model { interval, stuck_after, room }
     for step in steps { model.check_step(edit server, step) }
   }
