@@ -4,6 +4,9 @@ import ./machine { Announcement }
 
 pub const start = MonotonicTime.distant_past() + 24h
 
+// With so few values, generated names, hosts and sequences often clash.
+pub type Few = Int where 0 <= it < 3
+
 // Machine `number` is named "m" and that number, and has an address of its own.
 pub fn machine(number: Int, rack: Str = "r1", left: Int = 500, sequence: Int = 1) -> Announcement {
   endpoint = Endpoint { address: :v4(0x0a00_0000 + u32(number)), port: 7000 }

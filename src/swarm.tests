@@ -1,5 +1,5 @@
 import random
-import ./samples { machine, start }
+import ./samples { Few, machine, start }
 
 const max_idle = 5m
 
@@ -194,8 +194,6 @@ test "a download is counted once, through silence and a second download" {
   }
 }
 
-// There are so few of each that names, hosts and sequences often clash.
-type Few = Int where 0 <= it < 3
 data Report { id: Few, host: Few, rack: Few, sequence: Few, left: Few }
 
 fn Report.announcement(self) -> Announcement {
