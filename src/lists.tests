@@ -1,5 +1,4 @@
-// Lists of partners as a client sees them: what a line says, how many there are, and whose turn it
-// is.
+// Lists of partners as a client sees them: their lines, their length, and whose turn it is.
 import addr { Addr }
 import ./harness { Server, quick_server }
 import ./machine { Name }
@@ -74,6 +73,31 @@ test "a drawn place uses up a turn, so the peer that was left off comes first ne
   expect server.ask("announce w x r 7104 1 5 2") == near_list(1, first)
   Random.below.answer_next(second_draw)
   expect server.ask("announce w x r 7104 1 5 2") == near_list(1, second)
+}
+
+// Sends an announcement that has to be accepted, and returns its partners' names, in order.
+fn Server.partners_for(edit self, request: Str) -> Text {
+  reply = @ask(request)
+  expect reply.starts_with("peers ")
+  reply.lines()[1..].map(line => line.cut(' ').0).join(" ")
+}
+
+test "when all the useful peers fit on a list, a draw only reorders those in other racks" {
+  var server = quick_server()
+  from_x = "announce k x r 7009 1 5"
+  expect server.partners_for("announce k a r 7001 1 0") == ""
+  expect server.partners_for(from_x) == "a"
+  expect server.partners_for("announce k b r 7002 1 0") == "x"
+  expect server.partners_for(from_x) == "b a"
+  expect server.partners_for("announce k c r 7003 1 0") == "x"
+  for want in [3, 4, 8] {
+    for _ in 0..20 { expect server.partners_for("{from_x} {want}") == "c b a" }
+  }
+
+  expect server.partners_for("announce k d r2 7004 1 0") == "x"
+  expect server.partners_for("announce k e r3 7005 1 0") == "x"
+  lists = List.filled_by(50, _ => server.partners_for(from_x))
+  expect Set.of(lists).keys().sorted() == ["c b a d e", "c b a e d"]
 }
 
 // Machines m0, m1 and so on join one rack, with only m0 finished, and then keep to one order.

@@ -24,6 +24,19 @@ test "any words after a command get a reply" (words: List<Text>) {
   expect server.ask_from(:v4(1), "{command} {words.join(" ")}").ends_with("\n")
 }
 
+test "numbers may have leading zeros, a sequence may be 0, and case matters" {
+  var server = quick_server()
+  expect server.ask("announce n a r 07001 007 0500") == "peers n 7 10\n"
+  expect server.ask("announce n A R 65535 0 0") == "peers n 0 10\na 127.0.0.1:7001 far\n"
+  expect server.ask("machines N all") == "machines N all end\n"
+  expect server.ask("machines n all") == """
+    machines n all end
+    A R 127.0.0.1:65535 finished left=0 idle=0
+    a r 127.0.0.1:7001 moving left=500 idle=0
+
+    """
+}
+
 test "an announcement with a word missing is refused, and changes nothing" {
   var server = quick_server()
   for request in [

@@ -4,6 +4,20 @@ import ./harness { Server, quick_server }
 import ./samples { Few }
 import ./tracker { Limits }
 
+test "the same sequence may lack less, but can't move" {
+  var server = quick_server()
+  _ = server.ask("announce n a r 7001 7 500")
+  _ = server.ask("announce n A R 65535 0 0")
+  expect server.ask("announce n a r 7001 7 400") == "peers n 7 10\nA 127.0.0.1:65535 far\n"
+  for words in ["r 7001 7 401", "R 7001 7 400", "r 7002 7 400"] {
+    expect server.ask("announce n a {words}") == "stale n 7 7\n"
+  }
+
+  expect server.ask("announce n a R 7001 8 400") == "peers n 8 10\nA 127.0.0.1:65535 near\n"
+  expect server.ask("racks n")
+    == "racks n end\nR moving=1 stuck=0 lost=0 finished=1 retired=0 left=400\n"
+}
+
 test "a late copy of an announcement doesn't send a machine back to its old address" {
   var server = Server()
   (old_address, new_address) = (Addr.v4(0x0a00_0001), Addr.v4(0x0a00_0002))
@@ -27,6 +41,17 @@ test "a name needs a higher sequence to take an address and port, even from a si
     == "machines h all end\nnew r 127.0.0.1:7000 retired left=0 idle=70\n"
   expect server.ask("announce h third r 7000 1 5") == "stale h 1 4\n"
   expect server.ask("announce h third r 7000 5 5") == "peers h 5 10\n"
+}
+
+test "the same port in another release, or at another address, replaces nobody" {
+  var server = quick_server()
+  _ = server.ask("announce n A R 65535 0 0")
+  _ = server.ask("announce n a R 7001 8 400")
+  expect server.ask("announce o b r 7001 1 5") == "peers o 1 10\n"
+  expect server.ask_from(:v4(0x7f00_0002), "announce n c R 7001 1 0")
+    == "peers n 1 10\na 127.0.0.1:7001 near\n"
+  expect server.ask("progress n")
+    == "progress n downloading=1 finished=2 completed=0 left=400 stuck=0 lost=0\n"
 }
 
 test "a refused name may have an address and port once the machine that was there has moved" {

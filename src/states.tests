@@ -105,6 +105,17 @@ test "a machine that gets no closer to finishing becomes stuck, whatever else it
   }
 }
 
+test "a stale announcement keeps nobody active, but a repeat does" {
+  var server = quick_server()
+  expect server.ask_at(0s, "announce j a r 7001 5 500") == "peers j 5 10\n"
+  expect server.ask_at(29s, "announce j a r 7001 4 100") == "stale j 4 5\n"
+  expect server.ask_at(30s, "machines j all")
+    == "machines j all end\na r 127.0.0.1:7001 lost left=500 idle=30\n"
+  expect server.ask_at(40s, "announce j a r 7001 5 500") == "peers j 5 10\n"
+  expect server.ask_at(40s, "machines j all")
+    == "machines j all end\na r 127.0.0.1:7001 stuck left=500 idle=40\n"
+}
+
 test "a replaced machine is in no report until it announces again, and keeps its idle time" {
   var server = Server()
   _ = server.ask_at(0s, "announce v a r1 7001 1 500")
@@ -117,4 +128,23 @@ test "a replaced machine is in no report until it announces again, and keeps its
   _ = server.ask_at(300s, "announce v a r1 7001 2 500")
   expect server.ask_at(300s, "machines v unfinished")
     == "machines v unfinished end\na r1 127.0.0.1:7001 stuck left=500 idle=300\n"
+}
+
+test "a replaced machine keeps its best and its idle time, and its download can still be counted" {
+  var server = quick_server()
+  expect server.ask_at(0s, "announce g a r 7001 1 500") == "peers g 1 10\n"
+  expect server.ask_at(0s, "announce g a r 7001 2 900") == "peers g 2 10\n"
+  expect server.ask_at(0s, "announce g b r 7001 3 300") == "peers g 3 10\n"
+
+  expect server.ask_at(20s, "announce g a r 7001 4 600") == "peers g 4 10\n"
+  expect server.ask_at(20s, "machines g all")
+    == "machines g all end\na r 127.0.0.1:7001 moving left=600 idle=20\n"
+
+  expect server.ask_at(20s, "announce g b r 7002 4 0") == "peers g 4 10\na 127.0.0.1:7001 near\n"
+  expect server.ask_at(20s, "progress g")
+    == "progress g downloading=1 finished=1 completed=1 left=600 stuck=0 lost=0\n"
+
+  expect server.ask_at(40s, "announce g a r 7001 5 500") == "peers g 5 10\nb 127.0.0.1:7002 near\n"
+  expect server.ask_at(40s, "machines g stuck")
+    == "machines g stuck end\na r 127.0.0.1:7001 stuck left=500 idle=40\n"
 }
