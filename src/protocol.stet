@@ -12,15 +12,15 @@ const token_digits = 16
 const max_reply_size = 1232  // Any more, and a reply could be fragmented.
 const releases_per_page = 6  // This many of the longest lines fit.
 
-// A request's LAST, or "" if it has none.
-type Cursor = Text where it.size <= max_name_size
+// A request's LAST, the name that its page begins after, or "" if it has none.
+type Last = Text where it.size <= max_name_size
 
 type Request =
   | announce(release: Name, announcement: Announcement, want: Want)
   | progress(release: Name)
-  | releases(after: Cursor)
-  | machines(release: Name, which: Which, after: Cursor)
-  | racks(release: Name, after: Cursor)
+  | releases(last: Last)
+  | machines(release: Name, which: Which, last: Last)
+  | racks(release: Name, last: Last)
 
 // A machine gives only its port. The address is the datagram's, so it can't name another host.
 fn parse_endpoint(sender: Addr, port: Str) -> Endpoint? {
@@ -91,12 +91,12 @@ fn parse_request(sender: Addr, bytes: [u8]) -> Request? {
     }
     ["progress", release] => :progress(try Name.of(release))
     ["releases"] => :releases("")
-    ["releases", after] => :releases(try Name.of(after))
+    ["releases", last] => :releases(try Name.of(last))
     ["machines", release, which] => :machines(try Name.of(release), try parse_which(which), "")
-    ["machines", release, which, after] =>
-      :machines(try Name.of(release), try parse_which(which), try Name.of(after))
+    ["machines", release, which, last] =>
+      :machines(try Name.of(release), try parse_which(which), try Name.of(last))
     ["racks", release] => :racks(try Name.of(release), "")
-    ["racks", release, after] => :racks(try Name.of(release), try Name.of(after))
+    ["racks", release, last] => :racks(try Name.of(release), try Name.of(last))
     else => none
   }
 }
@@ -123,16 +123,16 @@ fn rack_line(rack: Rack) -> Text {
 }
 
 // A page's first line repeats its whole request, so that a late page can't pass for another.
-fn heading(subject: Str, ending: Str, after: Str) -> Text {
-  if after.is_empty() { "{subject} {ending}\n" } else { "{subject} {ending} {after}\n" }
+fn heading(subject: Str, ending: Str, last: Str) -> Text {
+  if last.is_empty() { "{subject} {ending}\n" } else { "{subject} {ending} {last}\n" }
 }
 
 // Writes as many of the items' lines as fit in a reply, and says whether that's all of them.
-fn page<T>(subject: Str, after: Str, items: [T], line_for: fn(T) -> Text) -> Text {
-  proved require subject.size + " more \n".size + after.size <= 1232
+fn page<T>(subject: Str, last: Str, items: [T], line_for: fn(T) -> Text) -> Text {
+  proved require subject.size + " more \n".size + last.size <= 1232
   claim result.size <= 1232
 
-  (end, more) = (heading(subject, "end", after), heading(subject, "more", after))
+  (end, more) = (heading(subject, "end", last), heading(subject, "more", last))
   var lines = ""
   for at, item in items {
     line = line_for(item)
@@ -146,10 +146,10 @@ fn page<T>(subject: Str, after: Str, items: [T], line_for: fn(T) -> Text) -> Tex
   end + lines
 }
 
-fn releases_page(tracker: Tracker, after: Str, now: MonotonicTime) -> Text {
-  releases = tracker.releases_after(after)
+fn releases_page(tracker: Tracker, last: Str, now: MonotonicTime) -> Text {
+  releases = tracker.releases_after(last)
   ending = if releases.size > releases_per_page { "more" } else { "end" }
-  var reply = heading("releases", ending, after)
+  var reply = heading("releases", ending, last)
   for release in releases.first_items(releases_per_page) {
     reply.add(progress_line(release, tracker.progress(release, now)))
   }
@@ -171,16 +171,16 @@ fn carry_out(edit tracker: Tracker, request: Request, now: MonotonicTime) -> Tex
   claim Tracker.sweep called
   claim before Tracker.sweep(_, time) { time == now }
   claim before Tracker.progress(_, _, time) { time == now }
-  claim before Tracker.machines_after(_, release, which, cursor, time) {
-    request is :machines(asked, wanted, after)
+  claim before Tracker.machines_after(_, release, which, last, time) {
+    request is :machines(asked, wanted, asked_last)
       and asked == release
       and wanted == which
-      and after == cursor
+      and asked_last == last
       and time == now
   }
 
-  claim before Tracker.racks_after(_, release, cursor, time) {
-    request is :racks(asked, after) and asked == release and after == cursor and time == now
+  claim before Tracker.racks_after(_, release, last, time) {
+    request is :racks(asked, asked_last) and asked == release and asked_last == last and time == now
   }
 
   // After a report, every machine is just as it was, with its turn and its times.
@@ -205,13 +205,13 @@ fn carry_out(edit tracker: Tracker, request: Request, now: MonotonicTime) -> Tex
       "peers {subject} {tracker.interval}\n{list.map(partner_line).join("")}"
     }
     :progress(release) => progress_line(release, tracker.progress(release, now))
-    :releases(after) => releases_page(tracker, after, now)
-    :machines(release, which, after) => {
-      statuses = tracker.machines_after(release, which, after, now)
-      page("machines {release} {which_word(which)}", after, statuses, machine_line)
+    :releases(last) => releases_page(tracker, last, now)
+    :machines(release, which, last) => {
+      statuses = tracker.machines_after(release, which, last, now)
+      page("machines {release} {which_word(which)}", last, statuses, machine_line)
     }
-    :racks(release, after) =>
-      page("racks {release}", after, tracker.racks_after(release, after, now), rack_line)
+    :racks(release, last) =>
+      page("racks {release}", last, tracker.racks_after(release, last, now), rack_line)
   }
 }
 

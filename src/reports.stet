@@ -50,47 +50,42 @@ fn Which.includes(self, state: State) -> Bool {
   }
 }
 
-// Returns the wanted machines whose names sort after `cursor`, in order of name.
+// Returns the wanted machines whose names sort after `last`, in order of name.
 pub fn statuses(
   machines: [Machine],
   which: Which,
-  cursor: Str,
+  last: Str,
   now: MonotonicTime,
   max_idle: Duration,
 ) -> List<Status> {
   proved require machines.all_distinct(each => each.latest.name)
-  claim rules.lists_machines(result, machines, which, cursor, now, max_idle)
+  claim rules.lists_machines(result, machines, which, last, now, max_idle)
 
-  claim if which == :all and cursor == "" { rules.has_same_counts(result, machines, now, max_idle) }
+  claim if which == :all and last == "" { rules.has_same_counts(result, machines, now, max_idle) }
 
   var found = machines.filter_map(each => {
     state = try each.state(now, max_idle)
-    if not which.includes(state) or each.latest.name <= cursor { return none }
+    if not which.includes(state) or each.latest.name <= last { return none }
     Status { latest: each.latest, state, idle: now - each.idle_since }
   })
 
-  prove if which == :all and cursor == "" { rules.has_same_counts(found, machines, now, max_idle) }
+  prove if which == :all and last == "" { rules.has_same_counts(found, machines, now, max_idle) }
   found.sort_by(status => status.latest.name[..])
   found
 }
 
-// Returns the racks that have a machine in some state and sort after `cursor`, in order of name.
-pub fn racks(
-  machines: [Machine],
-  cursor: Str,
-  now: MonotonicTime,
-  max_idle: Duration,
-) -> List<Rack> {
-  claim rules.lists_racks(result, machines, cursor, now, max_idle)
+// Returns the racks that have a machine in some state and sort after `last`, in order of name.
+pub fn racks(machines: [Machine], last: Str, now: MonotonicTime, max_idle: Duration) -> List<Rack> {
+  claim rules.lists_racks(result, machines, last, now, max_idle)
 
   groups = machines
-    .filter(each => not each.is_replaced and each.latest.rack > cursor)
+    .filter(each => not each.is_replaced and each.latest.rack > last)
     .group_by(each => each.latest.rack)
-  prove every name, _ in groups { name > cursor }
+  prove every name, _ in groups { name > last }
   prove every name, members in groups {
     members == machines.filter(each => each.latest.rack == name and not each.is_replaced)
   } by {
-    rack_is_whole(machines, cursor, name)
+    rack_is_whole(machines, last, name)
   }
 
   var found = groups.map((name, members) => Rack { name, tally: tally(members, now, max_idle) })
@@ -106,11 +101,11 @@ pub fn racks(
   found
 }
 
-// A cursor leaves out none of the machines in a rack that's after it.
-proof fn rack_is_whole(machines: [Machine], cursor: Str, name: Name) {
-  require name > cursor
+// Starting after `last` leaves out none of the machines in a later rack.
+proof fn rack_is_whole(machines: [Machine], last: Str, name: Name) {
+  require name > last
   claim machines
-      .filter(each => not each.is_replaced and each.latest.rack > cursor)
+      .filter(each => not each.is_replaced and each.latest.rack > last)
       .filter(each => each.latest.rack == name)
     == machines.filter(each => each.latest.rack == name and not each.is_replaced)
 }

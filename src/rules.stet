@@ -321,17 +321,17 @@ pub spec fn is_wanted(each: Machine, which: Which, now: MonotonicTime, max_idle:
   }
 }
 
-// The list has each wanted machine after the cursor once, in order of name, and no other.
+// The list has each wanted machine after `last` once, in order of name, and no other.
 pub spec fn lists_machines(
   list: [Status],
   machines: [Machine],
   which: Which,
-  cursor: Str,
+  last: Str,
   now: MonotonicTime,
   max_idle: Duration,
 ) -> Bool {
   is_true = every status in list {
-    status.latest.name > cursor and any each in machines {
+    status.latest.name > last and any each in machines {
       status.latest == each.latest
         and status.idle == now - each.idle_since
         and is_in_state(each, status.state, now, max_idle)
@@ -340,7 +340,7 @@ pub spec fn lists_machines(
   }
 
   is_complete = every each in machines {
-    if is_wanted(each, which, now, max_idle) and each.latest.name > cursor {
+    if is_wanted(each, which, now, max_idle) and each.latest.name > last {
       any status in list { status.latest == each.latest }
     }
   }
@@ -356,17 +356,17 @@ pub spec fn lists_machines(
 pub spec fn lists_racks(
   list: [Rack],
   machines: [Machine],
-  cursor: Str,
+  last: Str,
   now: MonotonicTime,
   max_idle: Duration,
 ) -> Bool {
   is_true = every rack in list {
     members = machines.filter(each => each.latest.rack == rack.name and not each.is_replaced)
-    rack.name > cursor and members.size > 0 and is_tally(rack.tally, members, now, max_idle)
+    rack.name > last and members.size > 0 and is_tally(rack.tally, members, now, max_idle)
   }
 
   is_complete = every each in machines {
-    if not each.is_replaced and each.latest.rack > cursor {
+    if not each.is_replaced and each.latest.rack > last {
       any rack in list { rack.name == each.latest.rack }
     }
   }

@@ -7,7 +7,7 @@ import ./rules
 import ./swarm { Partner, Progress, Refusal, Swarm }
 
 const timeout_in_intervals = 3  // One lost datagram mustn't make a machine count as silent.
-const retention = 24h           // how long silent machines and empty swarms are remembered
+const retention = 24h           // how long a machine is remembered once it's silent
 const sweep_interval = 1m
 
 pub type Seconds = Int where 1 <= it <= 3600
@@ -93,7 +93,7 @@ pub fn Tracker.sweep(edit self, now: MonotonicTime) {
   for _, edit each in @swarms { each.forget_silent(cutoff) }
 }
 
-// If the tracker is full, drops the swarm that's been empty longest.
+// If the tracker is full, drops the swarm whose machines have all been silent longest.
 fn Tracker.make_room(edit self, now: MonotonicTime) {
   claim fails == (old self).is_full(now)
   claim if fails { identical(self, old self) } else { @swarms.size < @limits.max_releases }
@@ -185,7 +185,7 @@ pub fn Tracker.announce(
   found.announce(announcement, now, luck, want)
 }
 
-// A release that nobody has announced has an empty swarm.
+// An unknown release's progress is all zeros.
 pub fn Tracker.progress(self, release: Name, now: MonotonicTime) -> Progress {
   claim rules.is_summary(result, @machines(release), now, @stuck_time())
   claim result.completed == @counted(release).size
@@ -197,37 +197,32 @@ pub fn Tracker.machines_after(
   self,
   release: Name,
   which: Which,
-  cursor: Str,
+  last: Str,
   now: MonotonicTime,
 ) -> List<Status> {
-  claim rules.lists_machines(result, @machines(release), which, cursor, now, @stuck_time())
+  claim rules.lists_machines(result, @machines(release), which, last, now, @stuck_time())
 
   found = @swarms.get(release) else return []
-  reports.statuses(found.machines, which, cursor, now, @max_idle())
+  reports.statuses(found.machines, which, last, now, @max_idle())
 }
 
-pub fn Tracker.racks_after(self, release: Name, cursor: Str, now: MonotonicTime) -> List<Rack> {
-  claim rules.lists_racks(result, @machines(release), cursor, now, @stuck_time())
+pub fn Tracker.racks_after(self, release: Name, last: Str, now: MonotonicTime) -> List<Rack> {
+  claim rules.lists_racks(result, @machines(release), last, now, @stuck_time())
 
   found = @swarms.get(release) else return []
-  reports.racks(found.machines, cursor, now, @max_idle())
+  reports.racks(found.machines, last, now, @max_idle())
 }
 
-// Returns the releases whose names sort after `cursor`, in order.
-pub fn Tracker.releases_after(self, cursor: Str) -> List<Name> {
-  @swarms.keys().filter(release => release > cursor).sorted()
+// Returns the releases whose names sort after `last`, in order.
+pub fn Tracker.releases_after(self, last: Str) -> List<Name> {
+  @swarms.keys().filter(release => release > last).sorted()
 }
 
 // A machine that lacks something is never overlooked, or listed twice.
-pub proof fn unfinished_are_listed(
-  tracker: Tracker,
-  release: Name,
-  cursor: Str,
-  now: MonotonicTime,
-) {
-  spec list = tracker.machines_after(release, :unfinished, cursor, now)
+pub proof fn unfinished_are_listed(tracker: Tracker, release: Name, last: Str, now: MonotonicTime) {
+  spec list = tracker.machines_after(release, :unfinished, last, now)
   claim every each in tracker.machines(release) {
-    if each.latest.left > 0 and not each.is_replaced and each.latest.name > cursor {
+    if each.latest.left > 0 and not each.is_replaced and each.latest.name > last {
       any at in 0..list.size {
         list[at].latest == each.latest
           and list[at].state is :moving | :stuck | :lost

@@ -1,6 +1,6 @@
 import ./samples { machine, start }
 
-test "a full tracker refuses a new release until a swarm is empty, and drops the oldest" {
+test "a full tracker refuses a new release until a swarm is silent, and drops the oldest" {
   var tracker = Tracker(30, 10, Limits { max_releases: 2 })
   _ = tracker.announce("v1", machine(0), start, luck: 0)
   _ = tracker.announce("v2", machine(0), start + 1s, luck: 0)
