@@ -7,14 +7,21 @@ import ./tracker { Intervals, Limits, Seconds }
 type Id = Int where 0 <= it < 14
 type Wanted = Int where 1 <= it <= 8
 
-// A report usually comes from the machine's own host, and sometimes from another's.
-data Report { id: Id, other_host: Id?, rack: Few, sequence: Few, left: Few, want: Wanted? }
+// An announcement usually comes from the machine's own host, and sometimes from another's.
+data ModelAnnouncement {
+  id: Id,
+  other_host: Id?,
+  rack: Few,
+  sequence: Few,
+  left: Few,
+  want: Wanted?,
+}
 
 type Pause = second | interval | nearly_half_a_timeout | half_a_timeout | nearly_a_day | day
 
 type Step =
-  | report(release: Few, report: Report)
-  | everyone_reports(release: Few, first: Id, left: Few, want: Wanted?)
+  | announce(release: Few, announcement: ModelAnnouncement)
+  | everyone_announces(release: Few, first: Id, left: Few, want: Wanted?)
   | pause(Pause)
 
 // A request that takes time leaves no tie for who has been silent longest, which a limit needs. One
@@ -26,10 +33,10 @@ table Room | releases: Size | machines: Size | request_time: Duration {
 }
 
 data Known {
-  report: Report,
+  latest: ModelAnnouncement,
   host: Int,
   silent_at: Duration,
-  history: List<(Duration, Int)>,  // when each report was accepted, and what it lacked
+  history: List<(Duration, Int)>,  // when each announcement was accepted, and what it lacked
   has_lost_host: Bool = false,
 }
 
@@ -64,14 +71,14 @@ fn ModelSwarm.forget(edit self, id: Int) {
 }
 
 // Lower comes first. Those that have never been introduced are tied.
-fn ModelSwarm.rank(self, asker: Report, peer: Report) -> (Bool, Int) {
+fn ModelSwarm.rank(self, asker: ModelAnnouncement, peer: ModelAnnouncement) -> (Bool, Int) {
   (peer.rack != asker.rack, @introduced.find_last_where(id => id == peer.id) else -1)
 }
 
-fn Known.allows(self, next: Report, host: Int) -> Bool {
-  is_in_place = not @has_lost_host and host == @host and next.rack == @report.rack
-  next.sequence > @report.sequence
-    or (next.sequence == @report.sequence and is_in_place and next.left <= @report.left)
+fn Known.allows(self, next: ModelAnnouncement, host: Int) -> Bool {
+  is_in_place = not @has_lost_host and host == @host and next.rack == @latest.rack
+  next.sequence > @latest.sequence
+    or (next.sequence == @latest.sequence and is_in_place and next.left <= @latest.left)
 }
 
 fn Known.idle(self, now: Duration) -> Duration {
@@ -86,7 +93,7 @@ fn Known.idle(self, now: Duration) -> Duration {
 }
 
 fn Model.state(self, known: Known) -> Str {
-  match (@now < known.silent_at, known.report.left) {
+  match (@now < known.silent_at, known.latest.left) {
     (true, 0) => "finished"
     (false, 0) => "retired"
     (false, _) => "lost"
@@ -105,26 +112,26 @@ fn Model.counts(self, machines: [Known], states: [Str]) -> Text {
   states.map(state => "{state}={machines.count(each => @state(each) == state)}").join(" ")
 }
 
-fn Known.line_for(self, asker: Report) -> Text {
-  "m{@report.id} 10.0.0.{@host}:7000 {if @report.rack == asker.rack { "near" } else { "far" }}"
+fn Known.line_for(self, asker: ModelAnnouncement) -> Text {
+  "m{@latest.id} 10.0.0.{@host}:7000 {if @latest.rack == asker.rack { "near" } else { "far" }}"
 }
 
 // Checks that `lines` is one of the lists that the rules allow, and notes who was on it.
-fn ModelSwarm.check_list(edit self, asker: Report, lines: [Str], now: Duration) {
+fn ModelSwarm.check_list(edit self, asker: ModelAnnouncement, lines: [Str], now: Duration) {
   var waiting =
-    @active(now).filter(peer => peer.report.id != asker.id and peer.report.left + asker.left > 0)
+    @active(now).filter(peer => peer.latest.id != asker.id and peer.latest.left + asker.left > 0)
   expect lines.size == min(waiting.size, asker.want else 8)
-  has_far_peer = waiting.any(peer => peer.report.rack != asker.rack)
+  has_far_peer = waiting.any(peer => peer.latest.rack != asker.rack)
 
   for place, line in lines {
     at = waiting.find_where(peer => peer.line_for(asker) == line) else panic("unexpected: {line}")
-    partner = waiting.remove(at).report
+    partner = waiting.remove(at).latest
     if place == lines.size - 1 {
       expect (partner.rack != asker.rack) == has_far_peer
     } else {
       // A peer that was drawn from another rack is out of the running for the other places.
       rivals = waiting.filter(peer => not has_far_peer or lines.last() != peer.line_for(asker)[..])
-      expect rivals.all(rival => @rank(asker, partner) <= @rank(asker, rival.report))
+      expect rivals.all(rival => @rank(asker, partner) <= @rank(asker, rival.latest))
     }
 
     @introduced.push(partner.id)
@@ -136,7 +143,7 @@ fn Model.forget_old(edit self) {
   @next_look = @now + 1m
   for _, edit each in @swarms {
     for known in each.known.values() {
-      if @now >= known.silent_at + 24h { each.forget(known.report.id) }
+      if @now >= known.silent_at + 24h { each.forget(known.latest.id) }
     }
   }
 
@@ -154,7 +161,7 @@ fn Model.make_room(edit self, release: Int, id: Int) -> Bool {
   edit found = @swarms.get_or_insert(release, ModelSwarm {})
   if found.known.has(id) or found.known.size < @room.machines { return true }
   if found.active(@now).size == @room.machines { return false }
-  found.forget(found.known.values().sorted_by(each => each.silent_at)[0].report.id)
+  found.forget(found.known.values().sorted_by(each => each.silent_at)[0].latest.id)
   true
 }
 
@@ -165,16 +172,21 @@ fn Model.ask(edit self, edit server: Server, host: Int, request: Str) -> Text {
   server.ask_from(:v4(0x0a00_0000 + u32(host)), request)
 }
 
-fn Model.check_report(edit self, edit server: Server, release: Int, report: Report) {
-  Report { id, other_host, rack, sequence, left, want } = report
+fn Model.check_announcement(
+  edit self,
+  edit server: Server,
+  release: Int,
+  announcement: ModelAnnouncement,
+) {
+  ModelAnnouncement { id, other_host, rack, sequence, left, want } = announcement
   host = other_host else id
   request = "announce v{release} m{id} r{rack} 7000 {sequence} {left}"
   reply = @ask(edit server, host, if want is some(most) { "{request} {most}" } else { request })
-  own = @swarms.get(release)?.known.values().filter(each => each.report.id == id) else []
-  rivals = @reported(release).filter(each => each.host == host and each.report.id != id)
-  if own.any(each => not each.allows(report, host))
-      or rivals.any(each => sequence <= each.report.sequence) {
-    latest = (own + rivals).map(each => each.report.sequence).max() else panic("there is one")
+  own = @swarms.get(release)?.known.values().filter(each => each.latest.id == id) else []
+  rivals = @reported(release).filter(each => each.host == host and each.latest.id != id)
+  if own.any(each => not each.allows(announcement, host))
+      or rivals.any(each => sequence <= each.latest.sequence) {
+    latest = (own + rivals).map(each => each.latest.sequence).max() else panic("there is one")
     expect reply == "stale v{release} {sequence} {latest}\n"
     return
   }
@@ -192,18 +204,18 @@ fn Model.check_report(edit self, edit server: Server, release: Int, report: Repo
 
   var history = copy (found.known.get(id)?.history else [])
   history.push((@now, left))
-  found.known[id] = Known { report, host, silent_at: @now + 3s * @interval, history }
+  found.known[id] = Known { latest: announcement, host, silent_at: @now + 3s * @interval, history }
   if left > 0 { found.has_lacked.add(id) }
   if left == 0 and found.has_lacked.has(id) { found.has_completed.add(id) }
 
   lines = reply.lines()
   expect lines[0] == "peers v{release} {sequence} {@interval}"
-  found.check_list(report, lines[1..], @now)
+  found.check_list(announcement, lines[1..], @now)
 }
 
 fn Model.progress(self, release: Int) -> Text {
   found = @swarms.get(release) else ModelSwarm {}
-  lefts = found.active(@now).map(each => Int(each.report.left))
+  lefts = found.active(@now).map(each => Int(each.latest.left))
   counts = "downloading={lefts.count(left => left > 0)} finished={lefts.count(left => left == 0)}"
   held_up = @counts(@reported(release), ["stuck", "lost"])
   completed = found.has_completed.size
@@ -221,7 +233,7 @@ fn Model.check_progress(edit self, edit server: Server) {
 }
 
 fn Model.machine_line(self, known: Known) -> Text {
-  Report { id, rack, left, .. } = known.report
+  ModelAnnouncement { id, rack, left, .. } = known.latest
   idle = known.idle(@now).micros() / 1_000_000
   "m{id} r{rack} 10.0.0.{known.host}:7000 {@state(known)} left={left} idle={idle}\n"
 }
@@ -235,9 +247,9 @@ fn Model.check_machines(edit self, edit server: Server, release: Int, which: Str
     .filter(
       each => which == "all"
         or which == @state(each)
-        or (which == "unfinished" and each.report.left > 0)
+        or (which == "unfinished" and each.latest.left > 0)
     )
-    .filter(each => "m{each.report.id}" > last)
+    .filter(each => "m{each.latest.id}" > last)
     .map(each => @machine_line(each))
   expect reply == "machines v{release} {which} {end_after(last)}\n{lines.sorted().join("")}"
 }
@@ -246,10 +258,10 @@ fn Model.check_racks(edit self, edit server: Server, release: Int, last: Str) {
   reply = @ask(edit server, 0, "racks v{release} {last}")
   var expected = "racks v{release} {end_after(last)}\n"
   for rack in 0..3 {
-    members = @reported(release).filter(each => each.report.rack == rack)
+    members = @reported(release).filter(each => each.latest.rack == rack)
     if members.is_empty() or "r{rack}" <= last { continue }
     counts = @counts(members, ["moving", "stuck", "lost", "finished", "retired"])
-    left = members.filter(each => @now < each.silent_at).sum(each => Int(each.report.left))
+    left = members.filter(each => @now < each.silent_at).sum(each => Int(each.latest.left))
     expected.add("r{rack} {counts} left={left}\n")
   }
 
@@ -258,12 +270,12 @@ fn Model.check_racks(edit self, edit server: Server, release: Int, last: Str) {
 
 fn Model.check_step(edit self, edit server: Server, step: Step) {
   match step {
-    :report(release, report) => @check_report(edit server, release, report)
-    :everyone_reports(release, first, left, want) => for i in 0..14 {
+    :announce(release, announcement) => @check_announcement(edit server, release, announcement)
+    :everyone_announces(release, first, left, want) => for i in 0..14 {
       id = (first + i) % 14
       rack = if id < 10 { 0 } else { id % 3 }
-      report = Report { id, other_host: none, rack, sequence: 1, left, want }
-      @check_report(edit server, release, report)
+      announcement = ModelAnnouncement { id, other_host: none, rack, sequence: 1, left, want }
+      @check_announcement(edit server, release, announcement)
     }
     :pause(pause) => @now += match pause {
       :second => 1s

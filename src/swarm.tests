@@ -194,9 +194,10 @@ test "a download is counted once, through silence and a second download" {
   }
 }
 
-data Report { id: Few, host: Few, rack: Few, sequence: Few, left: Few }
+// An announcement in small numbers, so that it can be generated.
+data Sketch { id: Few, host: Few, rack: Few, sequence: Few, left: Few }
 
-fn Report.announcement(self) -> Announcement {
+fn Sketch.announcement(self) -> Announcement {
   Announcement { ..machine(@host, "r{@rack}", @left, @sequence), name: "m{@id}" }
 }
 
@@ -224,13 +225,13 @@ fn Swarm.is_behind(self, announcement: Announcement) -> Bool {
 }
 
 test "repeating any earlier announcement changes nobody's partners, nor the progress" (
-  reports: List<Report>,
+  sketches: List<Sketch>,
 ) {
   var swarm = Swarm(90s, max_machines: 100)
-  var sent = List<Report>(), refused = List<Report>()
-  for report in reports {
-    _ = swarm.names_for(report.announcement()) catch :stale(_) { refused.push(report) }
-    sent.push_unique(report)
+  var sent = List<Sketch>(), refused = List<Sketch>()
+  for sketch in sketches {
+    _ = swarm.names_for(sketch.announcement()) catch :stale(_) { refused.push(sketch) }
+    sent.push_unique(sketch)
     view = swarm.outside_view()
     for earlier in sent {
       // One that was refused for another name's sake is news once that name has moved away.
@@ -290,7 +291,7 @@ test "the count stops at 10,000, and machines still get partners" {
   expect swarm.names_for(machine(0), 10_003s) == ["m10002"]
 }
 
-type Event = report(Report) | silence | sweep
+type Event = announce(Sketch) | silence | sweep
 
 test "whatever is forgotten, the count never exceeds the machines that have downloaded" (
   events: List<Event>,
@@ -299,9 +300,9 @@ test "whatever is forgotten, the count never exceeds the machines that have down
   var now = start, lacked = Set<Int>(), finished = Set<Int>()
   for event in events + events {
     match event {
-      :report(report) => {
-        _ = swarm.announce(report.announcement(), now, luck: 0) catch _ {}
-        if report.left > 0 { lacked.add(report.id) } else { finished.add(report.id) }
+      :announce(sketch) => {
+        _ = swarm.announce(sketch.announcement(), now, luck: 0) catch _ {}
+        if sketch.left > 0 { lacked.add(sketch.id) } else { finished.add(sketch.id) }
       }
       :silence => now += 90s
       :sweep => swarm.forget_silent(now)
