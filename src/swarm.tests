@@ -92,21 +92,18 @@ test "the only two machines outside a large rack share its last places" {
   expect are_near(loads([40, 2], each(Order.in_step, :shuffled))[1], rounds * 21)
 }
 
-test "racks that announce in step all meet one another" {
+test "racks that announce in step all meet, however few partners their machines ask for" {
+  want = each(1, 2, 3, 8)
   machines = fleet([16; 6])
   racks = Map.of(machines, each => (each.name, each.rack))
-  links = introductions(machines, 3, :in_step, _ => 8)
-    .map(((asker, partner)) => (asker.rack, racks[partner.name]))
-  expect Set.of(links).size == 6 * 6
-}
+  links = Set.of(
+    introductions(machines, 3, :in_step, _ => want)
+      .map(((asker, partner)) => (asker.rack, racks[partner.name]))
+  )
+  expect links.count(((from, to)) => from != to) == 6 * 5
 
-test "racks all meet one another however few partners their machines ask for" {
-  want = each(1, 2, 3)
-  machines = fleet([16; 6])
-  racks = Map.of(machines, each => (each.name, each.rack))
-  links = introductions(machines, 3, :in_step, _ => want)
-    .map(((asker, partner)) => (asker.rack, racks[partner.name]))
-  expect Set.of(links).count(((from, to)) => from != to) == 6 * 5
+  // A list of one has no place for a rack mate.
+  expect links.count(((from, to)) => from == to) == if want == 1 { 0 } else { 6 }
 }
 
 type RackSize = Int where 2 <= it <= 12
