@@ -5,12 +5,10 @@ import server/scenarios {
 
 with scenarios
 
-fn with_server(scenario: fn()) {
-  scenarios.run(main, settings: ["--listen", "127.0.0.1:8090"], scenario)
-}
-
-fn with_interval(seconds: Int, scenario: fn()) {
-  scenarios.run(main, settings: ["--listen", "127.0.0.1:8090", "--interval", "{seconds}"], scenario)
+// Starts the tracker on port 8090, with any other options, and runs the scenario.
+fn with_server(options: Str = "", scenario: fn()) {
+  settings = "--listen 127.0.0.1:8090 {options}".words().map(word => copy word)
+  scenarios.run(main, settings: settings, scenario)
 }
 
 // Sends a datagram from the named socket, and returns the reply, or "" if there's none.
@@ -90,7 +88,7 @@ test "a machine that's silent for three intervals is left out until it announces
 
 test "--interval sets how often machines are asked to announce, and when they count as silent" {
   seconds = each(1, 7, 45, 3600)
-  with_interval(seconds, () => {
+  with_server("--interval {seconds}", () => {
     header = "peers v1 1 {seconds}\n"
     expect send("a", "announce v1 a r1 7001 1 500") == header
 
@@ -106,8 +104,7 @@ test "--interval sets how often machines are asked to announce, and when they co
 
 test "--stuck-after sets how many idle intervals make a machine stuck, and is 10 if left out" {
   (option, intervals) = each(("", 10), ("--stuck-after 2", 2), ("--stuck-after 1000", 1000))
-  settings = "--listen 127.0.0.1:8090 --interval 7 {option}".words().map(word => copy word)
-  scenarios.run(main, settings: settings, () => {
+  with_server("--interval 7 {option}", () => {
     _ = send("a", "announce v1 a r1 7001 1 500")
     wait(7s * intervals - 1s, jumps: 2)
     _ = send("a", "announce v1 a r1 7001 2 500")
