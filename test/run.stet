@@ -48,13 +48,16 @@ fn send_odd_datagrams(edit client: Client) {
   }
 }
 
-fn roll_out(edit client: Client) {
-  for machine in 0..machine_count { _ = client.announce("v0", machine, sequence: 1, left: 1000) }
-  refusal = client.announce("v0", machine_count, sequence: 1, left: 1000)
-  check(refusal == "full v0 1\n", refusal)
+fn roll_out(edit client: Client, release: Str) {
+  for machine in 0..machine_count {
+    _ = client.announce(release, machine, sequence: 1, left: 1000)
+  }
+
+  refusal = client.announce(release, machine_count, sequence: 1, left: 1000)
+  check(refusal == "full {release} 1\n", refusal)
 
   for machine in 0..machine_count {
-    reply = client.announce("v0", machine, sequence: 2, left: 500)
+    reply = client.announce(release, machine, sequence: 2, left: 500)
     partners = partners_in(reply)
     near_count = partners.count(partner => partner / rack_size == machine / rack_size)
     check(partners.size == 8 and near_count == 7 and not partners.has(machine), reply)
@@ -63,7 +66,7 @@ fn roll_out(edit client: Client) {
   // Each repeats that announcement, and asks for a number of its own.
   for machine in 0..machine_count {
     want = 1 + machine % 8
-    reply = client.ask("{announcement("v0", machine, sequence: 2, left: 500)} {want}")
+    reply = client.ask("{announcement(release, machine, sequence: 2, left: 500)} {want}")
     partners = partners_in(reply)
     near_count = partners.count(partner => partner / rack_size == machine / rack_size)
     check(partners.size == want and near_count == want - 1 and not partners.has(machine), reply)
@@ -72,23 +75,26 @@ fn roll_out(edit client: Client) {
   // Machines finish in order, so only later ones are useful, and each says so twice.
   for machine in 0..machine_count {
     for _ in 0..2 {
-      reply = client.announce("v0", machine, sequence: 3, left: 0)
+      reply = client.announce(release, machine, sequence: 3, left: 0)
       partners = partners_in(reply)
       check(partners.size == min(machine_count - 1 - machine, 8), reply)
       check(partners.all(partner => partner > machine), reply)
     }
   }
 
-  report = client.ask("progress v0")
+  report = client.ask("progress {release}")
   counts = "downloading=0 finished=5000 completed=5000 left=0 stuck=0 lost=0"
-  check(report == "progress v0 {counts}\n", report)
+  check(report == "progress {release} {counts}\n", report)
 }
+
+// The name of the machine, rack or release that a line of a report is about.
+fn name_in(line: Str) -> Str { line.trim_prefix("progress ").cut(' ').0 }
 
 // Returns the lines of every page.
 fn Client.read_pages(edit self, request: Str) -> List<Text> {
   var lines = List<Text>()
   loop {
-    last = lines.last().map(line => " {line.cut(' ').0}") else ""
+    last = lines.last().map(line => " {name_in(line)}") else ""
     page = @ask(request + last)
     check(page.size <= 1232, page)
     for line in page.lines()[1..] { lines.push(line) }
@@ -99,8 +105,7 @@ fn Client.read_pages(edit self, request: Str) -> List<Text> {
 
 // These are the largest reports: the names of machines and racks are as long as they can be, and
 // every machine has a rack to itself.
-fn page_through_reports(edit client: Client) {
-  release = "v1"
+fn page_through_reports(edit client: Client, release: Str) {
   most = Int.max_value()
   names = List.filled_by(machine_count, number => "{number}".pad_start(80, '_'))
   for at, name in names {
@@ -121,41 +126,34 @@ fn page_through_reports(edit client: Client) {
 }
 
 // A full swarm forgets a renamed machine's old name, and then a repeat arrives under that name.
-fn repeat_forgotten_name(edit client: Client) {
+fn repeat_forgotten_name(edit client: Client, release: Str) {
   for machine in 0..machine_count - 2 {
-    _ = client.ask("announce v2 m{machine} r {10_000 + machine} 1 0")
+    _ = client.ask("announce {release} m{machine} r {10_000 + machine} 1 0")
   }
 
   for words in ["old r 7000 1 500", "new r 7000 2 0", "extra r 7001 1 0", "m0 r 10001 2 0"] {
-    reply = client.ask("announce v2 {words}")
-    check(reply.starts_with("peers v2 "), reply)
+    reply = client.ask("announce {release} {words}")
+    check(reply.starts_with("peers {release} "), reply)
   }
 
-  refusal = client.ask("announce v2 old r 7000 1 500")
-  check(refusal == "stale v2 1 2\n", refusal)
-  list = client.ask("announce v2 m2 r 10002 2 0")
-  check(list == "peers v2 2 3600\n", list)
-  page = client.ask("machines v2 all m999")
-  expected = "machines v2 all end m999\nnew r 127.0.0.1:7000 finished left=0 idle="
+  refusal = client.ask("announce {release} old r 7000 1 500")
+  check(refusal == "stale {release} 1 2\n", refusal)
+  list = client.ask("announce {release} m2 r 10002 2 0")
+  check(list == "peers {release} 2 3600\n", list)
+  page = client.ask("machines {release} all m999")
+  expected = "machines {release} all end m999\nnew r 127.0.0.1:7000 finished left=0 idle="
   check(page.starts_with(expected) and page.lines().size == 2, page)
 }
 
-fn fill_with_releases(edit client: Client) {
-  for number in 3..release_count { _ = client.announce("v{number}", 0, sequence: 1, left: 1) }
+// `existing` is the releases that the tracker already has.
+fn fill_with_releases(edit client: Client, existing: [Text]) {
+  added = List.filled_by(release_count - existing.size, number => "v{number}")
+  for release in added { _ = client.announce(release, 0, sequence: 1, left: 1) }
   refusal = client.announce("extra", 0, sequence: 1, left: 1)
   check(refusal == "full extra 1\n", refusal)
 
-  var listed = List<Text>()
-  loop {
-    page = client.ask("releases {listed.last() else ""}")
-    for line in page.lines()[1..] {
-      listed.push(line.words().get(1) else panic("bad line: {line}"))
-    }
-
-    if page.starts_with("releases end") { break }
-  }
-
-  check(listed == List.filled_by(release_count, number => "v{number}").sorted(), listed.join(" "))
+  listed = client.read_pages("releases").map(line => copy name_in(line))
+  check(listed == (existing + added).sorted(), listed.join(" "))
 }
 
 fn main() {
@@ -171,9 +169,9 @@ fn main() {
   :ok(socket) = Udp.connect("127.0.0.1", port) else panic("no socket")
   var client = Client { socket }
   send_odd_datagrams(edit client)
-  roll_out(edit client)
-  page_through_reports(edit client)
-  repeat_forgotten_name(edit client)
-  fill_with_releases(edit client)
+  roll_out(edit client, "rollout")
+  page_through_reports(edit client, "paging")
+  repeat_forgotten_name(edit client, "renaming")
+  fill_with_releases(edit client, existing: ["rollout", "paging", "renaming"])
   if exec.stop(server, :term, 10s) is not :exited(0) { panic("the tracker didn't stop cleanly") }
 }
