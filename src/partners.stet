@@ -74,7 +74,7 @@ pub fn choose(
   asker: Announcement,
   now: MonotonicTime,
   luck: Size,
-  want: Want = max_partners,
+  want: Want,
 ) -> List<Size> {
   claim every at in result { at < machines.size and may_meet(asker, machines[at], now) }
   claim result.all_distinct(at => at)

@@ -15,7 +15,7 @@ fn active(latest: Announcement, last_turn: Int = 0) -> Machine {
 }
 
 fn choose_from(announcements: [Announcement], asker: Announcement, luck: Size) -> List<Size> {
-  choose(announcements.map(latest => active(latest)), asker, start, luck)
+  choose(announcements.map(latest => active(latest)), asker, start, luck, want: 8)
 }
 
 test "a machine isn't its own partner, at an old address or under an old name" {
@@ -77,7 +77,7 @@ test "the longest wait comes first, but never ahead of a nearer peer" {
     active(machine(3, "r2"), last_turn: 2),
     active(machine(4, "r3"), last_turn: 1),
   ]
-  expect choose(machines, machine(99), start, 0) == [1, 0, 3, 2, 4]
+  expect choose(machines, machine(99), start, luck: 0, want: 8) == [1, 0, 3, 2, 4]
 }
 
 test "a shorter list keeps its last place for another rack, even if that's the only place" {

@@ -1,7 +1,7 @@
 // The machines that want one release.
 import addr { Endpoint }
 import ./machine { Announcement, Machine, Name }
-import ./partners { Want, max_partners }
+import ./partners { Want }
 import ./reports { Tally }
 import ./rules { may_meet }
 
@@ -194,7 +194,7 @@ pub fn Swarm.announce(
   announcement: Announcement,
   now: MonotonicTime,
   luck: Size,
-  want: Want = max_partners,
+  want: Want,
 ) -> List<Partner> {
   claim if succeeds {
     rules.is_all_useful(result, old @machines, announcement, now)

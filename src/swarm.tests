@@ -26,7 +26,10 @@ fn introductions(
   var swarm = Swarm(90s, max_machines: 100)
   var rng = random.new(1)
   var made = List<(Announcement, Partner)>()
-  for asker in machines { _ = swarm.announce(asker, start, luck: rng.below(1 << 48)) }
+  for asker in machines {
+    _ = swarm.announce(asker, start, luck: rng.below(1 << 48), want: 8)
+  }
+
   for _ in 0..round_count {
     var askers = copy machines
     match order {
@@ -145,7 +148,7 @@ test "a machine that asks for few partners is on about as many lists as one that
 }
 
 fn Swarm.names_for(edit self, asker: Announcement, elapsed: Duration = 0s) -> List<Name> {
-  @announce(asker, start + elapsed, luck: 0).map(partner => partner.name)
+  @announce(asker, start + elapsed, luck: 0, want: 8).map(partner => partner.name)
 }
 
 test "only the peers on a shorter list use up a turn" {
@@ -178,7 +181,7 @@ test "a machine that moves is only offered at its new place" {
   _ = swarm.names_for(machine(0))
   moved = Announcement { ..machine(5, "r2", sequence: 2), name: "m0" }
   expect swarm.names_for(moved) == []
-  expect swarm.announce(machine(1), start, luck: 0)
+  expect swarm.announce(machine(1), start, luck: 0, want: 8)
     == [Partner { name: "m0", endpoint: moved.endpoint, is_near: false }]
 }
 
@@ -204,7 +207,7 @@ fn Swarm.outside_view(self) -> (Progress, List<List<Partner>>) {
   for rack in 0..3 {
     for left in 0..2 {
       var trial = copy self
-      list = trial.announce(machine(9, "r{rack}", left), start, luck: 0)
+      list = trial.announce(machine(9, "r{rack}", left), start, luck: 0, want: 8)
       lists.push(list.sorted_by(partner => partner.name[..]))
     }
   }
@@ -298,7 +301,7 @@ test "whatever is forgotten, the count never exceeds the machines that have down
   for event in events + events {
     match event {
       :announce(sketch) => {
-        _ = swarm.announce(sketch.announcement(), now, luck: 0) catch _ {}
+        _ = swarm.announce(sketch.announcement(), now, luck: 0, want: 8) catch _ {}
         if sketch.left > 0 { lacked.add(sketch.id) } else { finished.add(sketch.id) }
       }
       :silence => now += 90s

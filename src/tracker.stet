@@ -1,7 +1,7 @@
 // All that the tracker remembers: a swarm for every release.
 import ./lemmas
 import ./machine { Announcement, Machine, Name, State }
-import ./partners { Want, max_partners }
+import ./partners { Want }
 import ./reports { Rack, Status, Which }
 import ./rules
 import ./swarm { Partner, Progress, Refusal, Swarm }
@@ -115,7 +115,7 @@ pub fn Tracker.announce(
   announcement: Announcement,
   now: MonotonicTime,
   luck: Size,
-  want: Want = max_partners,
+  want: Want,
 ) -> List<Partner> {
   spec before = (old self).machines(release)
 
