@@ -63,12 +63,17 @@ fn queues(
   (near, far)
 }
 
+// With the near peers queued ahead of the far ones, the last place is drawn from this position on.
+// That's the far ones, or if there are none, the near ones that the earlier places leave over.
+fn first_candidate(near_count: Size, far_count: Size, want: Want) -> Int {
+  if far_count > 0 { near_count } else { min(want, near_count) - 1 }
+}
+
 // Returns the positions in `machines` of the asker's partners, with those in its own rack first.
 // Of equally near peers, those that have waited longest for a turn are chosen.
 //
-// `luck` picks the last place: a peer in another rack if there is one, or else any that's left.
-// With turns alone, machines or racks that announce in step could pair off, and never hear of the
-// rest. A list of one has only that place.
+// `luck` picks the last place. With turns alone, machines or racks that announce in step could pair
+// off, and never hear of the rest. A list of one has only that place.
 pub fn choose(
   machines: [Machine],
   asker: Announcement,
@@ -99,17 +104,16 @@ pub fn choose(
   }
 
   (near, far) = queues(machines, asker, now)
-  if far.is_empty() {
-    if near.size <= want { return near }
-    others = near[want - 1..]
-    return near[..want - 1] + [others[luck % others.size]]
-  }
+  if near.is_empty() and far.is_empty() { return [] }
+  first = first_candidate(near.size, far.size, want)
+  var queue = near
+  queue.append(far)
+  drawn = queue.remove(first + luck % (queue.size - first))
 
-  drawn = luck % far.size
-  queue = near[..] + far[..drawn] + far[drawn + 1..]
-
+  // The queue has every useful peer but the one that was drawn, in order of priority. So the claims
+  // about passing a peer over hold wherever it's cut off.
   prove every at, peer in machines {
-    if may_meet(asker, peer, now) and at != far[drawn] { queue.has(at) }
+    if may_meet(asker, peer, now) and at != drawn { queue.has(at) }
   }
 
   prove every later in 0..queue.size {
@@ -118,7 +122,9 @@ pub fn choose(
     }
   }
 
-  queue.first_items(want - 1) + [far[drawn]]
+  queue.truncate(want - 1)
+  queue.push(drawn)
+  queue
 }
 
 // Whatever the turns are, some draw puts this peer on the list, so no order of announcing can keep
@@ -135,8 +141,10 @@ pub proof fn can_be_drawn(
     or not machines.any(peer => may_meet(asker, peer, now) and is_far(asker, peer))
   claim any luck in 0..machines.size { choose(machines, asker, now, luck, want).has(at) }
 
+  // The draw that does it is the peer's position among the candidates. One that isn't among them is
+  // listed by turn, whatever the draw.
   spec (near, far) = queues(machines, asker, now)
-  spec place = (if far.is_empty() { near.find(at) } else { far.find(at) }) else 0
-  spec lucky = if far.is_empty() { max(place - (want - 1), 0) } else { place }
+  spec candidates = (near + far)[first_candidate(near.size, far.size, want)..]
+  spec lucky = candidates.find(at) else 0
   prove choose(machines, asker, now, lucky, want).has(at)
 }
