@@ -31,6 +31,10 @@ pub data Machine {
   is_replaced: Bool = false,  // whether another name has announced its endpoint since it did
 }
 
+pub fn Machine.new(first: Announcement, now: MonotonicTime, timeout: Duration) -> Machine {
+  Machine { latest: first, active_until: now + timeout, least_left: first.left, idle_since: now }
+}
+
 pub fn Machine.is_active(self, now: MonotonicTime) -> Bool { now < @active_until }
 
 // A replaced machine has no state, or one that was only renamed would be reported as lost.
@@ -44,9 +48,26 @@ pub fn Machine.state(self, now: MonotonicTime, max_idle: Duration) -> State? {
   if now - @idle_since >= max_idle { :stuck } else { :moving }
 }
 
-// Making up lost ground doesn't count, or a download that keeps starting over would never be stuck.
-pub fn Machine.is_idle_time_restarted_by(self, announcement: Announcement) -> Bool {
-  announcement.left < @least_left or (@latest.is_finished() and not announcement.is_finished())
+// Idle time restarts at a new best, or when a finished machine begins another download. Making up
+// lost ground doesn't count, or a download that keeps starting over would never be stuck.
+fn Machine.time_idleness(edit self, left: ByteCount, now: MonotonicTime) {
+  if left < @least_left or (@latest.is_finished() and left > 0) {
+    @least_left = left
+    @idle_since = now
+  }
+}
+
+// Takes in the machine's own next announcement. It keeps its turn, and is no longer replaced.
+pub fn Machine.update(
+  edit self,
+  announcement: Announcement,
+  now: MonotonicTime,
+  timeout: Duration,
+) {
+  @time_idleness(announcement.left, now)
+  @latest = announcement
+  @active_until = now + timeout
+  @is_replaced = false
 }
 
 // Whether an announcement could undo something of this machine's that came after it. Two with the

@@ -22,7 +22,9 @@ test "a replaced machine is in no state" {
 }
 
 fn restarts(earlier_left: Int, left: Int) -> Bool {
-  joined(earlier_left).is_idle_time_restarted_by(machine(0, "r2", left, sequence: 2))
+  var known = joined(earlier_left)
+  known.update(machine(0, "r2", left, sequence: 2), start + 1s, 90s)
+  known.idle_since != start
 }
 
 test restarts {

@@ -90,6 +90,31 @@ fn Swarm.make_room(edit self, now: MonotonicTime) {
   _ = @machines.swap_remove(oldest)
 }
 
+fn Swarm.refuse_if_stale(self, announcement: Announcement) {
+  ahead = @machines.filter(machine => machine.has_overtaken(announcement))
+  if ahead.map(machine => machine.latest.sequence).max() is some(sequence) {
+    fail Refusal.stale(sequence)
+  }
+}
+
+// Only one program can listen at an endpoint, so any other machine that was there has gone.
+fn Swarm.replace_others(edit self, announcement: Announcement, now: MonotonicTime) {
+  for edit machine in @machines {
+    invariant rules.useful_count(@machines, announcement, now)
+      == rules.useful_count(old @machines, announcement, now)
+
+    if machine.latest.endpoint == announcement.endpoint
+        and machine.latest.name != announcement.name {
+      machine.active_until = min(machine.active_until, now)
+      machine.is_replaced = true
+    }
+  }
+}
+
+fn Swarm.count_download(edit self, name: Name) {
+  if @counted.size < max_counted { @counted.push_unique(name) }
+}
+
 fn Swarm.record(edit self, announcement: Announcement, now: MonotonicTime) {
   claim fails == (old self).must_refuse(announcement, now)
   claim if fails { identical(self, old self) }
@@ -125,46 +150,18 @@ fn Swarm.record(edit self, announcement: Announcement, now: MonotonicTime) {
     == rules.useful_count(old @machines, announcement, now)
 
   // This comes before making room, which could forget the machine that's ahead.
-  ahead = @machines.filter(machine => machine.has_overtaken(announcement))
-  if ahead.map(machine => machine.latest.sequence).max() is some(sequence) {
-    fail Refusal.stale(sequence)
-  }
-
+  @refuse_if_stale(announcement)
   known = @machines.find_where(machine => machine.latest.name == announcement.name)
   if known is none { @make_room(now) }
+  @replace_others(announcement, now)
 
-  // Only one program can listen at an endpoint, so any machine that was there before has gone.
-  for edit machine in @machines {
-    invariant rules.useful_count(@machines, announcement, now)
-      == rules.useful_count(old @machines, announcement, now)
-
-    if machine.latest.endpoint == announcement.endpoint {
-      machine.active_until = min(machine.active_until, now)
-      machine.is_replaced = true
-    }
-  }
-
-  active_until = now + @timeout
-  @active_until = max(@active_until, active_until)
+  @active_until = max(@active_until, now + @timeout)
   if known is some(at) {
-    Machine { latest, last_turn, .. } = @machines[at]
-    is_restarted = @machines[at].is_idle_time_restarted_by(announcement)
-    idle_since = if is_restarted { now } else { @machines[at].idle_since }
-    least_left = if is_restarted { announcement.left } else { @machines[at].least_left }
-    if announcement.is_finished() and not latest.is_finished() and @counted.size < max_counted {
-      @counted.push_unique(announcement.name)
-    }
-
-    @machines[at] = Machine {
-      latest: announcement,
-      active_until,
-      least_left,
-      idle_since,
-      last_turn,
-    }
+    has_just_finished = announcement.is_finished() and not @machines[at].latest.is_finished()
+    if has_just_finished { @count_download(announcement.name) }
+    @machines[at].update(announcement, now, @timeout)
   } else {
-    least_left = announcement.left
-    @machines.push(Machine { latest: announcement, active_until, least_left, idle_since: now })
+    @machines.push(Machine(announcement, now, @timeout))
   }
 }
 
