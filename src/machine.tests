@@ -1,28 +1,25 @@
-import ./samples { machine, start }
-
-fn joined(left: Int) -> Machine {
-  latest = machine(0, left: left)
-  Machine { latest, active_until: start + 90s, least_left: left, idle_since: start }
-}
+import ./samples { joined, machine, start }
 
 test "a download is stuck from exactly the idle limit, and lost from exactly the timeout" {
-  states =
-    [0s, 60s - 1us, 60s, 90s - 1us, 90s].map(elapsed => joined(1).state(start + elapsed, 60s))
+  states = [0s, 60s - 1us, 60s, 90s - 1us, 90s].map(
+    elapsed => joined(machine(0, left: 1)).state(start + elapsed, 60s)
+  )
   expect states == [:moving, :moving, :stuck, :stuck, :lost]
 }
 
 test "a machine that lacks nothing is never stuck or lost" {
-  expect joined(0).state(start + 90s - 1us, 60s) == :finished
-  expect joined(0).state(start + 90s, 60s) == :retired
+  seed = joined(machine(0, left: 0))
+  expect seed.state(start + 90s - 1us, 60s) == :finished
+  expect seed.state(start + 90s, 60s) == :retired
 }
 
 test "a replaced machine is in no state" {
-  replaced = Machine { ..joined(each(0, 1)), is_replaced: true }
+  replaced = Machine { ..joined(machine(0, left: each(0, 1))), is_replaced: true }
   expect replaced.state(start + each(0s, 90s), 60s) is none
 }
 
 fn restarts(earlier_left: Int, left: Int) -> Bool {
-  var known = joined(earlier_left)
+  var known = joined(machine(0, left: earlier_left))
   known.update(machine(0, "r2", left, sequence: 2), start + 1s, 90s)
   known.idle_since != start
 }

@@ -1,21 +1,11 @@
-import ./samples { machine, on_loopback, start }
+import ./samples { joined, machine, on_loopback, start }
 
 fn rack_of(size: Int, rack: Str, first: Int) -> List<Announcement> {
   List.filled_by(size, i => machine(first + i, rack))
 }
 
-fn active(latest: Announcement, last_turn: Int = 0) -> Machine {
-  Machine {
-    latest,
-    last_turn,
-    active_until: start + 90s,
-    least_left: latest.left,
-    idle_since: start,
-  }
-}
-
 fn choose_from(announcements: [Announcement], asker: Announcement, luck: Size) -> List<Size> {
-  choose(announcements.map(latest => active(latest)), asker, start, luck, want: 8)
+  choose(announcements.map(latest => joined(latest)), asker, start, luck, want: 8)
 }
 
 test "a machine isn't its own partner, at an old address or under an old name" {
@@ -55,7 +45,7 @@ test "with only one rack, it fills the whole list" {
 
 test "with only one rack, each peer that isn't listed by turn is as likely as any to be drawn" {
   want = each(1..=8)
-  machines = rack_of(20, "r1", first: 0).map(latest => active(latest))
+  machines = rack_of(20, "r1", first: 0).map(latest => joined(latest))
   by_turn = List.filled_by(want - 1, at => at)
   lists = List.filled_by(
     2 * (20 - by_turn.size),
@@ -71,11 +61,11 @@ test "other racks make up for a small one" {
 
 test "the longest wait comes first, but never ahead of a nearer peer" {
   machines = [
-    active(machine(0), last_turn: 9),
-    active(machine(1), last_turn: 8),
-    active(machine(2, "r2"), last_turn: 3),
-    active(machine(3, "r2"), last_turn: 2),
-    active(machine(4, "r3"), last_turn: 1),
+    joined(machine(0), last_turn: 9),
+    joined(machine(1), last_turn: 8),
+    joined(machine(2, "r2"), last_turn: 3),
+    joined(machine(3, "r2"), last_turn: 2),
+    joined(machine(4, "r3"), last_turn: 1),
   ]
   expect choose(machines, machine(99), start, luck: 0, want: 8) == [1, 0, 3, 2, 4]
 }
@@ -83,13 +73,13 @@ test "the longest wait comes first, but never ahead of a nearer peer" {
 test "a shorter list keeps its last place for another rack, even if that's the only place" {
   (want, luck) = (each(1..=8), each(0..3))
   machines = rack_of(20, "r1", first: 0) + rack_of(3, "r2", first: 20)
-  expect choose(machines.map(latest => active(latest)), machine(99), start, luck, want)
+  expect choose(machines.map(latest => joined(latest)), machine(99), start, luck, want)
     == List.filled_by(want - 1, at => at) + [20 + luck]
 }
 
 test "a shorter list is all near if no other rack has a useful peer" {
   want = each(1..=8)
   machines = rack_of(5, "r1", first: 0) + [machine(5, "r2", left: 0)]
-  expect choose(machines.map(latest => active(latest)), machine(99, left: 0), start, 0, want)
+  expect choose(machines.map(latest => joined(latest)), machine(99, left: 0), start, 0, want)
     == [0, 1, 2, 3, 4].first_items(want)
 }

@@ -1,6 +1,6 @@
 // Sample values for the other tests.
 import addr { Endpoint }
-import ./machine { Announcement }
+import ./machine { Announcement, Machine }
 
 pub const start = MonotonicTime.distant_past() + 24h
 
@@ -15,4 +15,11 @@ pub fn machine(number: Int, rack: Str = "r1", left: Int = 500, sequence: Int = 1
 
 pub fn on_loopback(announcement: Announcement, port: u16) -> Announcement {
   Announcement { ..announcement, endpoint: Endpoint { address: :v4(0x7f00_0001), port } }
+}
+
+// A machine that joined at `start`, and is active for 90 seconds.
+pub fn joined(first: Announcement, last_turn: Int = 0) -> Machine {
+  var made = Machine(first, start, timeout: 90s)
+  made.last_turn = last_turn
+  made
 }
