@@ -22,18 +22,24 @@ pub fn Announcement.is_finished(self) -> Bool { @left == 0 }
 
 pub type State = moving | stuck | lost | finished | retired
 
-pub data Machine {
-  latest: Announcement,
-  active_until: MonotonicTime,
-  least_left: ByteCount,  // the least that it has lacked in this download
-  idle_since: MonotonicTime,  // when it first lacked that little
-  last_turn: Int = 0,  // the number of the latest introduction to it, or 0 if there's been none
-  is_replaced: Bool = false,  // whether another name has announced its endpoint since it did
+// Two questions about a machine have a field each. `active_until` alone says whether it's offered
+// to others, and when it may be forgotten. `is_replaced` alone says whether reports show it, since
+// the time can't tell a machine that was renamed from one that was lost. Only `replace` sets that
+// flag, and it ends the machine's activity too, so a replaced machine is silent from then on.
+pub type Machine {
+  pub readonly latest: Announcement,
+  pub readonly active_until: MonotonicTime,  // when it goes silent, or when it did
+  pub readonly least_left: ByteCount,  // the least that it has lacked in this download
+  pub readonly idle_since: MonotonicTime,  // when it first lacked that little
+  pub last_turn: Int = 0,  // the number of the latest introduction to it, or 0 if there's been none
+  pub readonly is_replaced: Bool = false,  // whether another name has since taken its endpoint
 }
 
 pub fn Machine.new(first: Announcement, now: MonotonicTime, timeout: Duration) -> Machine {
   Machine { latest: first, active_until: now + timeout, least_left: first.left, idle_since: now }
 }
+
+pub spec fn Machine.with_turn(self, last_turn: Int) -> Machine { Machine { ..self, last_turn } }
 
 pub fn Machine.is_active(self, now: MonotonicTime) -> Bool { now < @active_until }
 
@@ -68,6 +74,15 @@ pub fn Machine.update(
   @latest = announcement
   @active_until = now + timeout
   @is_replaced = false
+}
+
+// Another name has taken its endpoint. If it was silent already, it keeps the time that it went
+// silent, so that it's forgotten no later.
+pub fn Machine.replace(edit self, now: MonotonicTime) {
+  claim @is_replaced and not @is_active(now)
+
+  @active_until = min(@active_until, now)
+  @is_replaced = true
 }
 
 // Whether an announcement could undo something of this machine's that came after it. Two with the

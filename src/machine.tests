@@ -18,6 +18,13 @@ test "a replaced machine is in no state" {
   expect replaced.state(start + each(0s, 90s), 60s) is none
 }
 
+test "a replaced machine is silent from then on, or from when it already was" {
+  (replaced_at, silent_from) = each((10s, 10s), (1h, 90s))
+  var known = joined(machine(0))
+  known.replace(start + replaced_at)
+  expect known.is_replaced and known.active_until == start + silent_from
+}
+
 fn restarts(earlier_left: Int, left: Int) -> Bool {
   var known = joined(machine(0, left: earlier_left))
   known.update(machine(0, "r2", left, sequence: 2), start + 1s, 90s)

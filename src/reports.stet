@@ -79,13 +79,13 @@ pub fn racks(machines: [Machine], last: Str, now: MonotonicTime, max_idle: Durat
   claim rules.lists_racks(result, machines, last, now, max_idle)
 
   groups = machines
-    .filter(each => not each.is_replaced and each.latest.rack > last)
+    .filter(each => each.state(now, max_idle) is not none and each.latest.rack > last)
     .group_by(each => each.latest.rack)
   prove every name, _ in groups { name > last }
   prove every name, members in groups {
     members == machines.filter(each => each.latest.rack == name and not each.is_replaced)
   } by {
-    rack_is_whole(machines, last, name)
+    rack_is_whole(machines, last, name, now, max_idle)
   }
 
   var found = groups.map((name, members) => Rack { name, tally: tally(members, now, max_idle) })
@@ -102,10 +102,16 @@ pub fn racks(machines: [Machine], last: Str, now: MonotonicTime, max_idle: Durat
 }
 
 // Starting after `last` leaves out none of the machines in a later rack.
-proof fn rack_is_whole(machines: [Machine], last: Str, name: Name) {
+proof fn rack_is_whole(
+  machines: [Machine],
+  last: Str,
+  name: Name,
+  now: MonotonicTime,
+  max_idle: Duration,
+) {
   require name > last
   claim machines
-      .filter(each => not each.is_replaced and each.latest.rack > last)
+      .filter(each => each.state(now, max_idle) is not none and each.latest.rack > last)
       .filter(each => each.latest.rack == name)
     == machines.filter(each => each.latest.rack == name and not each.is_replaced)
 }

@@ -287,12 +287,13 @@ pub spec fn is_summary(
   now: MonotonicTime,
   max_idle: Duration,
 ) -> Bool {
-  active = machines.filter(each => now < each.active_until and not each.is_replaced)
-  progress.downloading == active.count(each => each.latest.left > 0)
-    and progress.finished == active.count(each => each.latest.left == 0)
-    and progress.bytes_left == active.sum(each => each.latest.left)
-    and progress.stuck == machines.count(each => is_in_state(each, :stuck, now, max_idle))
+  moving = machines.count(each => is_in_state(each, :moving, now, max_idle))
+  stuck = machines.count(each => is_in_state(each, :stuck, now, max_idle))
+  progress.downloading == moving + stuck
+    and progress.stuck == stuck
     and progress.lost == machines.count(each => is_in_state(each, :lost, now, max_idle))
+    and progress.finished == machines.count(each => is_in_state(each, :finished, now, max_idle))
+    and progress.bytes_left == machines.sum(each => active_left(each, now))
 }
 
 pub spec fn active_left(each: Machine, now: MonotonicTime) -> Int {

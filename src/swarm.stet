@@ -99,14 +99,22 @@ fn Swarm.refuse_if_stale(self, announcement: Announcement) {
 
 // Only one program can listen at an endpoint, so any other machine that was there has gone.
 fn Swarm.replace_others(edit self, announcement: Announcement, now: MonotonicTime) {
+  claim @machines.size == old @machines.size
+  claim every at, each in old @machines {
+    if each.latest.endpoint == announcement.endpoint and each.latest.name != announcement.name {
+      @machines[at].is_replaced and @machines[at].active_until == min(each.active_until, now)
+    } else {
+      @machines[at] == each
+    }
+  }
+
   for edit machine in @machines {
     invariant rules.useful_count(@machines, announcement, now)
       == rules.useful_count(old @machines, announcement, now)
 
     if machine.latest.endpoint == announcement.endpoint
         and machine.latest.name != announcement.name {
-      machine.active_until = min(machine.active_until, now)
-      machine.is_replaced = true
+      machine.replace(now)
     }
   }
 }
@@ -170,9 +178,7 @@ fn Swarm.record(edit self, announcement: Announcement, now: MonotonicTime) {
 fn Swarm.give_turns(edit self, chosen: [Size]) {
   require every at in chosen { at < @machines.size }
   claim @machines.size == old @machines.size
-  claim every at, each in old @machines {
-    @machines[at] == Machine { ..each, last_turn: @machines[at].last_turn }
-  }
+  claim every at, each in old @machines { @machines[at] == each.with_turn(@machines[at].last_turn) }
 
   claim every at, each in @machines {
     if chosen.has(at) { each.last_turn > old @turn_count } else { each == (old @machines)[at] }
@@ -277,13 +283,6 @@ pub fn Swarm.progress(self, now: MonotonicTime, max_idle: Duration) -> Progress 
   claim result.completed == @counted.size
 
   Tally { moving, stuck, lost, finished, bytes_left, .. } = reports.tally(@machines, now, max_idle)
-  spec active = @machines.filter(each => now < each.active_until and not each.is_replaced)
-  prove moving + stuck == @machines.count(
-    each => now < each.active_until and not each.is_replaced and each.latest.left > 0
-  )
-  prove moving + stuck == active.count(each => each.latest.left > 0)
-  prove finished == active.count(each => each.latest.left == 0)
-  prove bytes_left == active.sum(each => each.latest.left)
   completed = @counted.size
   Progress { downloading: moving + stuck, finished, completed, bytes_left, stuck, lost }
 }
