@@ -252,6 +252,8 @@ pub fn Swarm.announce(
     Partner { name: peer.name, endpoint: peer.endpoint, is_near: peer.rack == announcement.rack }
   })
 
+  // `choose` speaks of positions in the swarm as it is now, and the claims speak of names in the
+  // swarm as it was. These two steps say that both mean the same machines.
   prove every at, each in @machines { rules.is_listed(list, each) == chosen.has(at) }
   prove every place, at in chosen {
     every each in old @machines {
@@ -259,6 +261,8 @@ pub fn Swarm.announce(
     }
   }
 
+  // This is `rules.is_in_turn` by position. The next two steps put it in names, and then carry it
+  // back to the old swarm, which has the same useful peers.
   prove every place in 0..chosen.size - 1 {
     every at, peer in @machines {
       if may_meet(announcement, peer, now)
