@@ -58,8 +58,8 @@ fn queues(
     if peer.latest.rack == asker.rack { near.push(at) } else { far.push(at) }
   }
 
-  near.sort_by(at => machines[at].last_turn)
-  far.sort_by(at => machines[at].last_turn)
+  near.sort_by_int(at => machines[at].last_turn)
+  far.sort_by_int(at => machines[at].last_turn)
   (near, far)
 }
 
