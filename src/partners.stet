@@ -110,12 +110,12 @@ pub fn choose(
   queue.append(far)
   drawn = queue.remove(first + luck % (queue.size - first))
 
-  // The queue has every useful peer but the one that was drawn, in order of priority. So the claims
-  // about passing a peer over hold wherever it's cut off.
+  // The queue still has every useful peer but the one that was drawn.
   prove every at, peer in machines {
     if may_meet(asker, peer, now) and at != drawn { queue.has(at) }
   }
 
+  // It's also in order of priority, so wherever it's cut off, nobody is passed over.
   prove every later in 0..queue.size {
     every earlier in 0..later {
       not has_priority(asker, machines[queue[later]], machines[queue[earlier]])

@@ -109,9 +109,6 @@ fn Swarm.replace_others(edit self, announcement: Announcement, now: MonotonicTim
   }
 
   for edit machine in @machines {
-    invariant rules.useful_count(@machines, announcement, now)
-      == rules.useful_count(old @machines, announcement, now)
-
     if machine.latest.endpoint == announcement.endpoint
         and machine.latest.name != announcement.name {
       machine.replace(now)
